@@ -1,0 +1,90 @@
+// The tanks and the pasteurizer. Each grower has a tank to themselves, from their first load until
+// their last drop is bagged, and the pasteurizer takes the tanks in the order they were filled.
+import ./batch { Batch }
+import ./growers { Grower }
+import ./heater { Heater, milliliters_per_tick }
+import ./units { Milliliters }
+
+pub const tank_count = 3
+
+pub type Plant {
+  // There's a batch for each grower whose turn has come, and the first `served` are finished.
+  pub readonly batches: List<Batch> = [],
+  pub readonly served: Int = 0,
+  pub readonly heater: Heater = Heater(),
+}
+  // The tanks are used in rotation.
+  claim 0 <= @served <= @batches.size <= @served + tank_count
+  claim every place, batch in @batches { batch.tank == place % tank_count }
+
+  // A tank only goes to a second grower once the first has no juice in it, and none to come.
+  claim every later in 0..@batches.size {
+    every earlier in 0..later {
+      @batches[earlier].tank != @batches[later].tank or @batches[earlier].is_finished()
+    }
+  }
+
+  // A grower who has been served has their whole yield, in full bags and a remainder.
+  claim every place in 0..@served {
+    batch = @batches[place]
+    batch.is_finished()
+      and batch.meter.sum(readings => readings.sum()) == batch.bags * 5000 + batch.remainder
+  }
+
+pub fn Plant.new() -> Plant { Plant {} }
+
+pub fn Plant.has_free_tank(self) -> Bool { @batches.size - @served < tank_count }
+
+// Whether the latest grower still has apples to press.
+pub fn Plant.has_apples(self) -> Bool { @batches.last() is some(batch) and not batch.is_pressed() }
+
+pub fn Plant.is_drained(self) -> Bool { @served == @batches.size }
+
+// The batches that have a tank now, starting with the one that feeds the pasteurizer.
+pub fn Plant.in_progress(self) -> [Batch] { @batches[@served..] }
+
+pub fn Plant.juice(self) -> Int { @batches.sum(batch => batch.juice()) }
+
+pub fn Plant.admit(edit self, take grower: Grower) {
+  proved require @has_free_tank()
+
+  @batches.push(Batch(grower, @batches.size % tank_count))
+}
+
+// Squeezes the latest grower's load for a tick, and returns the juice that ran.
+pub fn Plant.squeeze(edit self) -> Milliliters {
+  proved require @has_apples()
+
+  @batches[@batches.size - 1].squeeze()
+}
+
+pub fn Plant.end_load(edit self) {
+  proved require @has_apples()
+
+  @batches[@batches.size - 1].end_load()
+}
+
+pub fn Plant.pasteurize(edit self) {
+  // While the heater is too cool, no tank loses any juice and no bag gains any.
+  claim if @heater.temperature < 720 {
+    every place, batch in old @batches {
+      @batches[place].in_tank == batch.in_tank and @batches[place].bagged() == batch.bagged()
+    }
+  }
+
+  if @is_drained() {
+    _ = @heater.run(0, false)
+    return
+  }
+
+  edit batch = @batches[@served]
+  amount = @heater.run(batch.in_tank, not batch.is_pressed())
+  if amount > 0 { batch.pass_heater(amount, @heater.temperature) }
+  if batch.is_finished() { @served += 1 }
+}
+
+// How many ticks of work the pasteurizer has ahead of it, with the juice that's in the tanks now.
+pub fn Plant.backlog(self) -> Int {
+  waiting = @in_progress().sum(batch => batch.in_tank)
+  if waiting == 0 { 0 } else { waiting / milliliters_per_tick + @heater.reheating_time() }
+}
