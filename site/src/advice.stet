@@ -1,0 +1,86 @@
+// When to empty the press. Each minute of squeezing is a minute that the next load has to wait, so
+// the console sets a bar for what that minute is worth, and says to stop when the flow is under it.
+import ./curve { Curve }
+import ./units { Milliliters, Ticks, minutes }
+
+// Between two squeezes, the press is emptied and then loaded.
+pub const emptying_time = minutes(2)
+pub const loading_time = minutes(3)
+pub const changeover = emptying_time + loading_time
+
+// Flows are in milliliters a minute. Less than this isn't worth having, even with nobody waiting.
+pub const trickle = 600
+
+const percent_per_load = 12
+const percent_per_grower_at_risk = 25
+const flow_per_starved_tick = 25
+
+// What the console can see around it. There's nothing here about what's inside any apple.
+pub data Situation {
+  // The flow that the press has averaged so far today, with its changeovers counted in.
+  pace: Milliliters,
+  loads_waiting: Size,
+  growers_at_risk: Size,
+
+  // How long the pasteurizer can run on the juice that's in the tanks.
+  backlog: Ticks,
+
+  // The next grower couldn't start anyway, since every tank is taken.
+  is_next_blocked: Bool,
+}
+
+// The flow that a minute of squeezing has to beat, by the reason for each part.
+pub data Bar { line: Milliliters = 0, pasteurizer: Milliliters = 0 }
+
+pub fn Bar.total(self) -> Int { trickle + @line + @pasteurizer }
+
+pub fn Situation.bar(self) -> Bar {
+  // Nobody's juice is cut short when that wouldn't start another load any sooner.
+  claim if @loads_waiting == 0 or @is_next_blocked { result.line + result.pasteurizer == 0 }
+
+  // However long the line is, it can't ask more of a minute than the press has been making.
+  claim result.line <= @pace
+
+  if @loads_waiting == 0 or @is_next_blocked { return Bar {} }
+
+  urgency = @loads_waiting * percent_per_load + @growers_at_risk * percent_per_grower_at_risk
+  starved_ticks = max(changeover - @backlog, 0)
+  Bar {
+    line: max(@pace - trickle, 0) * min(urgency, 100) / 100,
+    pasteurizer: starved_ticks * flow_per_starved_tick,
+  }
+}
+
+// A longer line or a hungrier pasteurizer never makes the console more patient.
+pub proof fn pressure_never_lowers_the_bar(calm: Situation, rushed: Situation) {
+  require calm.pace == rushed.pace and calm.is_next_blocked == rushed.is_next_blocked
+  require calm.loads_waiting <= rushed.loads_waiting
+  require calm.growers_at_risk <= rushed.growers_at_risk and calm.backlog >= rushed.backlog
+  claim calm.bar().line <= rushed.bar().line
+  claim calm.bar().pasteurizer <= rushed.bar().pasteurizer
+}
+
+// `squeeze` has the ticks that are left until the flow should reach the bar, if nothing changes.
+pub type Verdict = measuring | squeeze(Int) | empty
+
+pub data Advice { verdict: Verdict, bar: Bar, curve: Curve?, flow: Milliliters? }
+
+pub fn advise(readings: [Milliliters], situation: Situation) -> Advice {
+  claim if readings.size < 6 { result.verdict == :measuring }
+  claim (result.verdict == :empty) == (result.flow is some(flow) and flow < result.bar.total())
+
+  bar = situation.bar()
+  fitted = curve.fit(readings)
+    else return Advice { verdict: :measuring, bar, curve: none, flow: none }
+
+  now = F64(readings.size)
+  flow = fitted.flow_at(now).to_int_clamped(0, Int.max_value())
+  ticks_left = (fitted.time_of_flow(F64(bar.total())) - now).ceil()
+  verdict: Verdict = if flow < bar.total() {
+    :empty
+  } else {
+    :squeeze(ticks_left.to_int_clamped(1, minutes(60)))
+  }
+
+  Advice { verdict, bar, curve: fitted, flow }
+}
