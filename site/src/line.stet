@@ -1,0 +1,86 @@
+// The line of growers: who is waiting, who is still to come, and who went home with their apples.
+import ./growers { Grower, closing_time }
+import ./units { Ticks, minutes }
+
+// Turns are estimated at this long for each load, with its changeover.
+pub const usual_load_time = minutes(11)
+
+pub type Reason = out_of_time | closing | owner
+pub data Departure { grower: Grower, at: Ticks, reason: Reason }
+
+// A waiting grower, and when their turn is likely to come.
+pub data Turn { key id: Int, at: Ticks, is_too_late: Bool }
+
+pub type Line {
+  // This is private, since the console can't know who hasn't arrived yet.
+  expected: List<Grower>,
+  pub readonly waiting: List<Grower> = [],
+  pub readonly sent_home: List<Departure> = [],
+}
+
+pub fn Line.new(growers: [Grower]) -> Line { Line { expected: growers } }
+
+// How many times this grower appears in the line's lists.
+spec fn appearances(line: Line, id: Int) -> Int {
+  line.expected.count(grower => grower.id == id)
+    + line.waiting.count(grower => grower.id == id)
+    + line.sent_home.count(departure => departure.grower.id == id)
+}
+
+// Lets in those who have arrived by now, and sends home those who can't wait any longer.
+pub fn Line.catch_up(edit self, now: Ticks) {
+  claim every id: Int { appearances(self, id) == appearances(old self, id) }
+
+  while @expected.first() is some(next) and next.arrives_at <= now {
+    @waiting.push(@expected.remove(0))
+  }
+
+  while @waiting.find_where(grower => grower.leaves_at <= now) is some(place) {
+    reason: Reason = if now >= closing_time { :closing } else { :out_of_time }
+    @sent_home.push(Departure { grower: @waiting.remove(place), at: now, reason })
+  }
+}
+
+pub fn Line.call_next(edit self) -> Grower? {
+  claim result == old @waiting.first()
+  claim every id: Int {
+    appearances(self, id) + (if result?.id == id { 1 } else { 0 }) == appearances(old self, id)
+  }
+
+  if @waiting.is_empty() { return none }
+  @waiting.remove(0)
+}
+
+// The grower may have left, or been called, since the owner saw them. Then this does nothing.
+pub fn Line.send_home(edit self, id: Int, now: Ticks) {
+  claim every other: Int { appearances(self, other) == appearances(old self, other) }
+
+  place = @place_of(id) else return
+  @sent_home.push(Departure { grower: @waiting.remove(place), at: now, reason: :owner })
+}
+
+// Puts a grower just ahead of another, or at the back if there's no such grower.
+pub fn Line.move(edit self, id: Int, ahead_of: Int?) {
+  claim every other: Int { appearances(self, other) == appearances(old self, other) }
+
+  if ahead_of == id { return }
+  place = @place_of(id) else return
+  moved = @waiting.remove(place)
+  @waiting.insert(@waiting.find_where(grower => grower.id == ahead_of) else @waiting.size, moved)
+}
+
+fn Line.place_of(self, id: Int) -> Size? { @waiting.find_where(grower => grower.id == id) }
+
+pub fn Line.loads(self) -> Int { @waiting.sum(grower => grower.loads.size) }
+
+// Someone whose turn would come too late will have gone by then, so they hold nobody up.
+pub fn Line.turns(self, press_free_at: Ticks) -> List<Turn> {
+  var turns = List<Turn>(), at = press_free_at
+  for grower in @waiting {
+    is_too_late = at >= grower.leaves_at
+    turns.push(Turn { id: grower.id, at, is_too_late })
+    if not is_too_late { at += grower.loads.size * usual_load_time }
+  }
+
+  turns
+}

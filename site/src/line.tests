@@ -1,0 +1,53 @@
+import ./helpers { grower_with }
+
+fn sample() -> Line {
+  Line([
+    grower_with(0, [[], []], leaves_at: minutes(60)),
+    grower_with(1, [[], [], []], leaves_at: minutes(27)),
+    grower_with(2, [[]], arrives_at: 5),
+  ])
+}
+
+fn ids(line: Line) -> List<Int> { line.waiting.map(grower => grower.id) }
+
+fn departures(line: Line) -> List<(Int, Int, Reason)> {
+  line.sent_home.map(departure => (departure.grower.id, departure.at, departure.reason))
+}
+
+test "growers join when they arrive, and leave when their time is up" {
+  var line = sample()
+  line.catch_up(4)
+  expect ids(line) == [0, 1] and line.loads() == 5
+  line.catch_up(161)
+  expect ids(line) == [0, 1, 2]
+  line.catch_up(162)
+  expect ids(line) == [0, 2]
+
+  expect line.call_next()?.id == 0
+  line.catch_up(closing_time)
+  expect line.call_next() is none
+  expect departures(line) == [(1, 162, :out_of_time), (2, closing_time, :closing)]
+}
+
+test "the owner moves growers and sends them home, and a second try does nothing" {
+  var line = sample()
+  line.catch_up(5)
+  line.move(2, 0)
+  expect ids(line) == [2, 0, 1]
+  line.move(2, none)
+  line.move(0, 0)
+  expect ids(line) == [0, 1, 2]
+
+  for _ in 0..2 { line.send_home(1, 9) }
+  line.move(1, 0)
+  expect ids(line) == [0, 2] and departures(line) == [(1, 9, :owner)]
+}
+
+test "a grower who will have left holds nobody up" {
+  var line = sample()
+  line.catch_up(5)
+  expect line.turns(29).map(turn => (turn.at, turn.is_too_late))
+    == [(29, false), (161, false), (359, false)]
+  expect line.turns(30).map(turn => (turn.at, turn.is_too_late))
+    == [(30, false), (162, true), (162, false)]
+}
