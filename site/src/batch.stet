@@ -41,9 +41,9 @@ pub fn Batch.new(take grower: Grower, tank: Int) -> Batch {
 
 // All that the press has given this grower so far.
 pub fn Batch.juice(self) -> Int {
-  claim result == @in_tank + @bagged()
+  claim result == @meter.sum(readings => readings.sum())
 
-  @meter.sum(readings => readings.sum())
+  @in_tank + @bagged()
 }
 
 pub fn Batch.bagged(self) -> Int { @bags * bag_size + @remainder }

@@ -18,7 +18,7 @@ const names: List<Text> = [
 
 pub table Crowd | label: Str         | growers: Int {
   quiet         | "Quiet Tuesday"    | 12
-  busy          | "Busy Saturday"    | 19
+  busy          | "Busy Saturday"    | 22
   festival      | "Harvest festival" | 26
 }
 

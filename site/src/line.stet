@@ -8,6 +8,9 @@ pub const usual_load_time = minutes(11)
 pub type Reason = out_of_time | closing | owner
 pub data Departure { grower: Grower, at: Ticks, reason: Reason }
 
+// All that the console is told about a waiting grower.
+pub data Ticket { id: Int, loads: Size, leaves_at: Ticks }
+
 // A waiting grower, and when their turn is likely to come.
 pub data Turn { key id: Int, at: Ticks, is_too_late: Bool }
 
@@ -71,16 +74,22 @@ pub fn Line.move(edit self, id: Int, ahead_of: Int?) {
 
 fn Line.place_of(self, id: Int) -> Size? { @waiting.find_where(grower => grower.id == id) }
 
-pub fn Line.loads(self) -> Int { @waiting.sum(grower => grower.loads.size) }
+pub fn Line.tickets(self) -> List<Ticket> {
+  @waiting.map(grower => Ticket {
+    id: grower.id,
+    loads: grower.loads.size,
+    leaves_at: grower.leaves_at,
+  })
+}
 
 // Someone whose turn would come too late will have gone by then, so they hold nobody up.
-pub fn Line.turns(self, press_free_at: Ticks) -> List<Turn> {
-  var turns = List<Turn>(), at = press_free_at
-  for grower in @waiting {
-    is_too_late = at >= grower.leaves_at
-    turns.push(Turn { id: grower.id, at, is_too_late })
-    if not is_too_late { at += grower.loads.size * usual_load_time }
+pub fn turns(tickets: [Ticket], press_free_at: Ticks) -> List<Turn> {
+  var found = List<Turn>(), at = press_free_at
+  for ticket in tickets {
+    is_too_late = at >= ticket.leaves_at
+    found.push(Turn { id: ticket.id, at, is_too_late })
+    if not is_too_late { at += ticket.loads * usual_load_time }
   }
 
-  turns
+  found
 }

@@ -17,7 +17,7 @@ fn departures(line: Line) -> List<(Int, Int, Reason)> {
 test "growers join when they arrive, and leave when their time is up" {
   var line = sample()
   line.catch_up(4)
-  expect ids(line) == [0, 1] and line.loads() == 5
+  expect ids(line) == [0, 1] and line.tickets().map(ticket => ticket.loads) == [2, 3]
   line.catch_up(161)
   expect ids(line) == [0, 1, 2]
   line.catch_up(162)
@@ -46,8 +46,8 @@ test "the owner moves growers and sends them home, and a second try does nothing
 test "a grower who will have left holds nobody up" {
   var line = sample()
   line.catch_up(5)
-  expect line.turns(29).map(turn => (turn.at, turn.is_too_late))
+  expect turns(line.tickets(), 29).map(turn => (turn.at, turn.is_too_late))
     == [(29, false), (161, false), (359, false)]
-  expect line.turns(30).map(turn => (turn.at, turn.is_too_late))
+  expect turns(line.tickets(), 30).map(turn => (turn.at, turn.is_too_late))
     == [(30, false), (162, true), (162, false)]
 }

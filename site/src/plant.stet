@@ -45,6 +45,12 @@ pub fn Plant.in_progress(self) -> [Batch] { @batches[@served..] }
 
 pub fn Plant.juice(self) -> Int { @batches.sum(batch => batch.juice()) }
 
+// The readings so far of the load that's in the press.
+pub fn Plant.readings(self) -> [Milliliters] {
+  batch = @batches.last() else return []
+  batch.meter.get(batch.loads_done) else []
+}
+
 pub fn Plant.admit(edit self, take grower: Grower) {
   proved require @has_free_tank()
 

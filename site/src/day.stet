@@ -1,0 +1,192 @@
+// A day at the press, a tick at a time.
+import ./advice { Advice, Situation, advise, changeover, emptying_time, loading_time }
+import ./apples { Load, longest_squeeze }
+import ./batch { Batch }
+import ./growers { Grower, closing_time }
+import ./line { Line, Turn, usual_load_time }
+import ./plant { Plant }
+import ./units { Milliliters, Ticks, minutes, ticks_per_minute }
+
+// What the press is doing. Loading and emptying have the ticks that are left.
+pub type Stage = idle | loading(Int) | squeezing | emptying(Int)
+
+// What empties the press when the owner doesn't.
+pub type Policy = console | timer(Ticks) | nothing
+
+pub const extension = minutes(2)
+
+// Squeezing that went on while the console was saying to stop.
+pub data Overtime { ticks: Int = 0, juice: Int = 0 }
+
+pub type Day {
+  pub readonly now: Ticks = 0,
+  pub readonly line: Line,
+  pub readonly plant: Plant = Plant(),
+  pub readonly stage: Stage = :idle,
+
+  // The ticks that the press has spent on loads, which leaves out those when it stood idle.
+  working_ticks: Ticks = 0,
+  pub readonly overtime_today: Overtime = Overtime {},
+  pub readonly overtime: Overtime = Overtime {},
+
+  // How many ticks of overtime the owner has asked for on this load.
+  allowance: Int = 0,
+}
+  claim if @stage is :loading(_) | :squeezing { @plant.has_apples() }
+
+pub fn Day.new(growers: [Grower]) -> Day {
+  var day = Day { line: Line(growers) }
+  day.call_growers()
+  day
+}
+
+pub fn Day.is_over(self) -> Bool {
+  @now >= closing_time and @stage == :idle and @plant.is_drained()
+}
+
+pub fn Day.step(edit self, policy: Policy) {
+  if @is_over() { return }
+  if @is_due(policy) { @empty() }
+
+  @work_press()
+  @plant.pasteurize()
+  @now += 1
+  @call_growers()
+}
+
+fn Day.work_press(edit self) {
+  match @stage {
+    :idle => return
+    :loading(left) => @stage = if left > 1 { :loading(left - 1) } else { :squeezing }
+    :squeezing => @squeeze()
+    :emptying(left) => @stage = if left > 1 { :emptying(left - 1) } else { :idle }
+  }
+
+  @working_ticks += 1
+}
+
+fn Day.squeeze(edit self) {
+  proved require @stage == :squeezing
+
+  is_overtime = @advice().verdict == :empty
+  juice = @plant.squeeze()
+  if is_overtime {
+    @overtime.add(juice)
+    @overtime_today.add(juice)
+  }
+}
+
+fn Overtime.add(edit self, juice: Int) {
+  @ticks += 1
+  @juice += juice
+}
+
+// A grower's loads are pressed one after another, and the next grower needs a tank of their own.
+fn Day.call_growers(edit self) {
+  @line.catch_up(@now)
+  if @stage != :idle { return }
+
+  if not @plant.has_apples() and @plant.has_free_tank() and @line.call_next() is some(grower) {
+    @plant.admit(grower)
+  }
+
+  if @plant.has_apples() {
+    @stage = :loading(loading_time)
+    @overtime = Overtime {}
+    @allowance = 0
+  }
+}
+
+// Whether the next step will begin by emptying the press.
+pub fn Day.is_due(self, policy: Policy) -> Bool {
+  if @stage != :squeezing { return false }
+  if @plant.readings().size >= longest_squeeze { return true }
+
+  match policy {
+    :console => @advice().verdict == :empty and @overtime_left() == 0
+    :timer(ticks) => @plant.readings().size >= ticks
+    :nothing => false
+  }
+}
+
+pub fn Day.overtime_left(self) -> Int { max(@allowance - @overtime.ticks, 0) }
+
+// What the owner can do
+
+pub fn Day.empty(edit self) {
+  if @stage != :squeezing { return }
+  @stage = :emptying(emptying_time)
+  @plant.end_load()
+}
+
+// Has the console leave this load in the press for longer than it would have.
+pub fn Day.extend(edit self) {
+  if @stage != :squeezing { return }
+  @allowance = max(@allowance, @overtime.ticks) + extension
+}
+
+pub fn Day.send_home(edit self, id: Int) { @line.send_home(id, @now) }
+
+pub fn Day.move(edit self, id: Int, ahead_of: Int?) { @line.move(id, ahead_of) }
+
+// What the console sees
+
+pub fn Day.advice(self) -> Advice {
+  claim identical(result, advise(@plant.readings(), @situation()))
+
+  // This is the only way to learn what a load has left to give.
+  claim Load.drip never called
+
+  advise(@plant.readings(), @situation())
+}
+
+// Two days that look alike from the console get the same advice, whatever apples are in the press
+// or the line, and whoever is still to come.
+pub proof fn advice_ignores_what_is_unseen(one: Day, other: Day) {
+  require (one.now, one.stage, one.working_ticks) == (other.now, other.stage, other.working_ticks)
+  require one.plant.heater == other.plant.heater and one.plant.served == other.plant.served
+  require one.plant.batches.size == other.plant.batches.size
+  require every place, batch in one.plant.batches { gauges(batch) == gauges(other.plant.batches[place]) }
+  require one.line.tickets() == other.line.tickets()
+  claim if one.advice() returns advice {
+    if other.advice() returns other_advice { identical(advice, other_advice) }
+  }
+
+  prove one.plant.readings() == other.plant.readings()
+  prove one.plant.juice() == other.plant.juice()
+  prove one.plant.backlog() == other.plant.backlog()
+  prove one.own_loads_to_come() == other.own_loads_to_come()
+  prove one.turns() == other.turns()
+}
+
+spec fn gauges(batch: Batch) -> (List<List<Milliliters>>, Int, Int, Int, Int) {
+  (batch.meter, batch.loads_done, batch.in_tank, batch.bags, batch.remainder)
+}
+
+pub fn Day.situation(self) -> Situation {
+  Situation {
+    pace: @plant.juice() * ticks_per_minute / (@working_ticks + emptying_time),
+    loads_waiting: @own_loads_to_come() + @line.tickets().sum(ticket => ticket.loads),
+    growers_at_risk: @turns().count(turn => turn.is_too_late),
+    backlog: @plant.backlog(),
+    is_next_blocked: @own_loads_to_come() == 0 and not @plant.has_free_tank(),
+  }
+}
+
+// The latest grower's loads that haven't gone into the press yet.
+pub fn Day.own_loads_to_come(self) -> Int {
+  loads_left = @plant.batches.last()?.loads_left() else 0
+  if @stage is :loading(_) | :squeezing { loads_left - 1 } else { loads_left }
+}
+
+// When each waiting grower's turn should come, if every load takes the usual time.
+pub fn Day.turns(self) -> List<Turn> {
+  this_load = match @stage {
+    :idle => 0
+    :loading(left) => usual_load_time - loading_time + left
+    :squeezing => max(usual_load_time - loading_time - @plant.readings().size, emptying_time)
+    :emptying(left) => left
+  }
+
+  line.turns(@line.tickets(), @now + this_load + @own_loads_to_come() * usual_load_time)
+}

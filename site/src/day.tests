@@ -1,0 +1,155 @@
+import ./growers { Crowd, Plan }
+import ./helpers { grower_with }
+
+// An 80 L load with a half time of a minute and a half.
+const usual: List<Milliliters> =
+  List.filled_by(120, t => 80_000 * (t + 1) / (t + 10) - 80_000 * t / (t + 9))
+
+fn run(edit day: Day, ticks: Int, policy: Policy = :console) {
+  for _ in 0..ticks { day.step(policy) }
+}
+
+fn run_until_due(edit day: Day) {
+  while not day.is_due(:console) { day.step(:console) }
+}
+
+fn finished(take day: Day, policy: Policy) -> Day {
+  while not day.is_over() { day.step(policy) }
+  day
+}
+
+test "a load takes three minutes to fill and two to empty, and then the next begins" {
+  var day = Day([grower_with(0, [usual, usual]), grower_with(1, [usual], leaves_at: 200)])
+  expect day.stage == :loading(18) and day.turns()[0].at == 132
+  run(edit day, 18 + 27, :timer(27))
+  expect day.stage == :squeezing and day.plant.juice() == 60_000
+
+  // That's 60 L in 3 + 4.5 + 2 minutes.
+  expect (day.situation().pace, day.situation().loads_waiting) == (6315, 2)
+
+  run(edit day, 12, :timer(27))
+  expect day.stage == :loading(18) and day.line.waiting.size == 1
+  run(edit day, 57, :timer(27))
+  expect day.plant.batches.map(batch => batch.juice()) == [120_000, 0]
+}
+
+type Seen = Int where 0 <= it < 60
+
+test "the advice is the same whatever a load has left, and whoever is still to come" (
+  seen: Seen,
+  rest: List<u16>,
+) {
+  waiting = grower_with(1, [usual])
+  other_load = usual[..seen] + rest.map(drip => Int(drip))
+  var one = Day([grower_with(0, [usual]), waiting])
+  var other = Day([
+    Grower { ..grower_with(0, [other_load]), variety: :mcintosh, ripeness: :soft },
+    grower_with(1, [[5]]),
+    grower_with(2, [usual], arrives_at: 100),
+  ])
+
+  for _ in 0..=loading_time + seen {
+    expect one.advice() == other.advice()
+    one.step(:nothing)
+    other.step(:nothing)
+  }
+}
+
+test "each extension adds two minutes past the advice, and its juice is counted" {
+  var day = Day([grower_with(0, [usual, usual])])
+  run_until_due(edit day)
+  advised = day.plant.readings().size
+  for _ in 0..2 { day.extend() }
+  run_until_due(edit day)
+  expect day.plant.readings().size == advised + 24
+  expect day.overtime == Overtime { ticks: 24, juice: usual[advised..advised + 24].sum() }
+
+  // The next load goes back to the console's own timing.
+  day.empty()
+  run_until_due(edit day)
+  expect day.overtime.ticks == 0 and day.overtime_today.ticks == 24
+}
+
+test "emptying twice, or before the squeeze, wastes no other load" {
+  var day = Day([grower_with(0, [usual, usual])])
+  day.empty()
+  run(edit day, 20)
+  for _ in 0..2 { day.empty() }
+  expect day.plant.batches[0].loads_done == 1
+}
+
+test "a forgotten load is emptied after twenty minutes" {
+  day = finished(Day([grower_with(0, [usual])]), :nothing)
+  expect day.plant.batches[0].meter == [usual]
+}
+
+test "the press stands idle while every tank is taken" {
+  var day = Day(List.filled_by(4, id => grower_with(id, [[200_000]])))
+  run(edit day, 3 * 31, :timer(1))
+  expect day.stage == :idle and day.line.waiting.size == 1 and day.situation().is_next_blocked
+  expect finished(day, :timer(1)).plant.batches.map(batch => batch.bags) == [40, 40, 40, 40]
+}
+
+test "a grower who started before closing is finished, and the next is sent home" {
+  late = closing_time - 1
+  day = finished(
+    Day(List.filled_by(2, id => grower_with(id, [usual, usual], arrives_at: late))),
+    :console,
+  )
+  expect day.plant.batches.map(batch => batch.loads_done) == [2]
+  expect day.line.sent_home.map(departure => departure.reason) == [:closing]
+}
+
+test "an owner who empties just when advised has the console's own day" (plan: Plan) {
+  var day = Day(plan.growers())
+  while not day.is_over() {
+    if day.is_due(:console) { day.empty() }
+    day.step(:nothing)
+  }
+
+  expect day == finished(Day(plan.growers()), :console)
+}
+
+test "over twenty days, the console makes more juice than any timer" {
+  crowd = each(Crowd.quiet, Crowd.busy, Crowd.festival)
+  days = List.filled_by(20, index => Day(Plan { crowd, number: index + 1 }.growers()))
+  by_console = days.sum(day => finished(day, :console).plant.juice())
+  for length in 2..=12 {
+    expect days.sum(day => finished(day, :timer(minutes(length))).plant.juice()) < by_console
+  }
+}
+
+type Meddling = wait(u8, Policy) | empty | extend | send_home(u8) | to_front(u8)
+
+fn meddle(edit day: Day, meddling: Meddling) {
+  match meddling {
+    :wait(ticks, policy) => run(edit day, ticks, policy)
+    :empty => day.empty()
+    :extend => day.extend()
+    :send_home(id) => day.send_home(id % 26)
+    :to_front(id) => day.move(id % 26, day.line.waiting.first()?.id)
+  }
+}
+
+test "whatever the owner does, each grower gets all their own juice or goes home" (
+  plan: Plan,
+  meddlings: List<Meddling>,
+) {
+  growers = plan.growers()
+  var day = Day(growers)
+  for meddling in meddlings { meddle(edit day, meddling) }
+  day = finished(day, :console)
+
+  served = day.plant.batches.map(batch => batch.grower)
+  gone = day.line.sent_home.map(departure => departure.grower)
+  expect (served + gone).sorted_by(grower => grower.id) == growers
+
+  for batch in day.plant.batches {
+    var juice = 0
+    for number, load in batch.grower.loads {
+      for tick in 0..batch.meter[number].size { juice += load.drip(tick) }
+    }
+
+    expect (batch.bags, batch.remainder) == (juice / 5000, juice % 5000)
+  }
+}
