@@ -146,7 +146,10 @@ pub proof fn advice_ignores_what_is_unseen(one: Day, other: Day) {
   require (one.now, one.stage, one.working_ticks) == (other.now, other.stage, other.working_ticks)
   require one.plant.heater == other.plant.heater and one.plant.served == other.plant.served
   require one.plant.batches.size == other.plant.batches.size
-  require every place, batch in one.plant.batches { gauges(batch) == gauges(other.plant.batches[place]) }
+  require every place, batch in one.plant.batches {
+    gauges(batch) == gauges(other.plant.batches[place])
+  }
+
   require one.line.tickets() == other.line.tickets()
   claim if one.advice() returns advice {
     if other.advice() returns other_advice { identical(advice, other_advice) }

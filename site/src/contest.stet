@@ -1,0 +1,48 @@
+// The owner's day, beside the same day as it would go with the console left alone.
+import ./day { Day, Policy }
+import ./diary { Diary }
+import ./growers { Plan }
+import ./units { minutes }
+
+pub data Contest { plan: Plan, owner: Diary, console: Diary }
+
+pub fn Contest.new(plan: Plan) -> Contest {
+  morning = Diary(plan.growers())
+  Contest { plan, owner: morning, console: morning }
+}
+
+// The policy is for the owner's day. Whichever day ends first waits for the other.
+pub fn Contest.step(edit self, policy: Policy) {
+  @owner.step(policy)
+  @console.step(:console)
+}
+
+pub fn Contest.is_over(self) -> Bool { @owner.day.is_over() and @console.day.is_over() }
+
+pub fn Contest.finish(edit self) {
+  while not @is_over() { @step(:console) }
+}
+
+pub data Outcome { juice: Int, sent_home: Int }
+
+pub fn outcome(day: Day) -> Outcome {
+  Outcome { juice: day.plant.juice(), sent_home: day.line.sent_home.size }
+}
+
+// What the owner has made of the day, less what the console alone has.
+pub fn Contest.difference(self) -> Outcome {
+  (ours, theirs) = (outcome(@owner.day), outcome(@console.day))
+  Outcome { juice: ours.juice - theirs.juice, sent_home: ours.sent_home - theirs.sent_home }
+}
+
+pub data TimedDay { key squeeze_minutes: Int, outcome: Outcome }
+
+// How the whole day would have gone with every load squeezed for the same time.
+pub fn timed_days(plan: Plan) -> List<TimedDay> {
+  morning = Day(plan.growers())
+  [2, 3, 5, 8, 12, 20].map(squeeze_minutes => {
+    var day = copy morning
+    while not day.is_over() { day.step(:timer(minutes(squeeze_minutes))) }
+    TimedDay { squeeze_minutes, outcome: outcome(day) }
+  })
+}
