@@ -46,10 +46,13 @@ pub fn Situation.bar(self) -> Bar {
   urgency = @loads_waiting * percent_per_load + @growers_at_risk * percent_per_grower_at_risk
   starved_ticks = max(changeover - @backlog, 0)
   Bar {
-    line: max(@pace - trickle, 0) * min(urgency, 100) / 100,
-    pasteurizer: starved_ticks * flow_per_starved_tick,
+    line: whole_tenths(max(@pace - trickle, 0) * min(urgency, 100) / 100),
+    pasteurizer: whole_tenths(starved_ticks * flow_per_starved_tick),
   }
 }
+
+// The parts of the bar are shown to a tenth of a liter, and this makes them add up on the screen.
+fn whole_tenths(flow: Int) -> Int { flow / 100 * 100 }
 
 // A longer line or a hungrier pasteurizer never makes the console more patient.
 pub proof fn pressure_never_lowers_the_bar(calm: Situation, rushed: Situation) {

@@ -12,6 +12,12 @@ pub fn Curve.flow_at(self, ticks: F64) -> F64 {
   F64(ticks_per_minute) * @juice * @half_time / (ticks + @half_time).powi(2)
 }
 
+// The milliliters that should run between two times.
+pub fn Curve.juice_between(self, from: Int, to: Int) -> Int {
+  juice = @juice * @half_time * (1.0 / (F64(from) + @half_time) - 1.0 / (F64(to) + @half_time))
+  juice.round().to_int_clamped()
+}
+
 // How many ticks of squeezing it takes for the flow to fall to this many milliliters a minute.
 pub fn Curve.time_of_flow(self, flow: F64) -> F64 {
   (F64(ticks_per_minute) * @juice * @half_time / flow).sqrt() - @half_time

@@ -16,6 +16,7 @@ test "the curve gives the flow at a time, and the time of a flow" {
   curve = Curve { juice: 80_000.0, half_time: 12.0 }
   expect curve.flow_at(12.0) == 10_000.0
   expect curve.time_of_flow(10_000.0) == 12.0
+  expect curve.juice_between(12, 36) == 60_000 - 40_000
 }
 
 test "five spluttering minutes foretell the next five to within a fifth" (

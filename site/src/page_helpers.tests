@@ -1,0 +1,20 @@
+import test_tabs { BrowserTab, becomes_true, css, open_tab }
+
+pub fn open_page(address: Str = "/") -> BrowserTab {
+  tab = open_tab(address)
+  tab.set_frame_rate(10)
+  tab
+}
+
+pub fn text_of(tab: BrowserTab, selector: Str) -> Text { tab.texts(css(selector)).join(" | ") }
+
+pub fn wait_for_verdict(tab: BrowserTab, verdict: Str) {
+  expect becomes_true(2m, () => text_of(tab, ".verdict h2") == verdict)
+}
+
+// Plays until the console first wants the press emptied, where the clock stops by itself.
+pub fn play_to_first_question(tab: BrowserTab) {
+  tab.click("Ask me")
+  tab.click("Start")
+  wait_for_verdict(tab, "Empty the press")
+}

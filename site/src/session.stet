@@ -1,0 +1,69 @@
+// The page's state: the day that's being played, and the clock that drives it.
+import ./apples { longest_squeeze }
+import ./contest { Contest }
+import ./day { Policy }
+import ./growers { Plan }
+
+pub table Speed | label: Str | ticks_per_second: F64 {
+  normal        | "1×"       | 3.0
+  fast          | "4×"       | 12.0
+  fastest       | "16×"      | 48.0
+}
+
+pub table Control | label: Str | policy: Policy | hint: Str {
+  console         | "Console"  | :console       | "The console empties each load, unless you step in."
+  ask             | "Ask me"   | :console       | "The clock stops whenever the console would empty a load."
+  by_hand         | "By hand"  | :nothing       | "The console only advises. A forgotten load ends at 20 minutes."
+}
+
+const first_plan = Plan { crowd: :busy, number: 8 }
+
+// A hidden tab gets no frames, so a longer gap than this counts as a short one.
+const longest_frame_ms = 250.0
+
+pub var contest = Contest(first_plan)
+pub var speed = Speed.normal
+pub var control = Control.console
+var is_playing = false
+
+pub live today = @contest.owner.day
+pub live advice = @today.advice()
+pub live is_over = @contest.is_over()
+pub live is_paused = not @is_playing
+pub live is_asking = @control == :ask and @today.is_due(:console)
+pub live is_running = @is_playing and not @is_asking and not @is_over
+
+pub live can_empty = @today.stage == :squeezing
+
+pub live can_extend =
+  @can_empty and @control != :by_hand and @today.plant.readings().size < longest_squeeze
+
+task run_clock {
+  run while @is_running
+
+  var last_frame = await Window.next_frame()
+  var ticks_owed = 0.0
+  loop {
+    now = await Window.next_frame()
+    ticks_owed += min(now - last_frame, longest_frame_ms) / 1000.0 * @speed.ticks_per_second
+    last_frame = now
+
+    // One frame may hold several ticks, and a question has to stop the clock between two of them.
+    while ticks_owed >= 1.0 and @is_running {
+      @contest.step(@control.policy)
+      ticks_owed -= 1.0
+    }
+  }
+}
+
+pub fn toggle_clock() { @is_playing = not @is_playing }
+
+pub fn set_speed(chosen: Speed) { @speed = chosen }
+
+pub fn set_control(chosen: Control) { @control = chosen }
+
+pub fn empty_press() { @contest.owner.day.empty() }
+
+pub fn squeeze_longer() {
+  if @can_extend { @contest.owner.day.extend() }
+}

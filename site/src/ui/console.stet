@@ -1,0 +1,86 @@
+// The press console: its advice, the reasons for it, and the owner's say.
+import ../advice { trickle }
+import ../format { duration, tenths }
+import ../session { Control }
+import ../wording
+
+pub view PressConsole() {
+  live headline = wording.headline(session.today, session.advice)
+
+  <section class="panel console dark" aria-label="Console" class.asking={session.is_asking}>
+    <header>
+      <hgroup class="verdict tone-{@headline.tone.name}">
+        <h2 aria-live="polite">{@headline.title}</h2>
+        <p>{@headline.detail}</p>
+      </hgroup>
+      <Buttons/>
+    </header>
+    <div class="readout">
+      <Reckoning/>
+    </div>
+    <Controls/>
+  </section>
+}
+
+view Buttons() {
+  <div class="row">
+    <button disabled={not session.can_extend} on.click={session.squeeze_longer()}>
+      "2 min longer"
+    </button>
+    <button
+      class.urgent={session.can_empty and session.advice.verdict == :empty}
+      disabled={not session.can_empty}
+      on.click={session.empty_press()}
+    >
+      "Empty now"
+    </button>
+  </div>
+}
+
+// The flow, and the sum that it's measured against.
+view Reckoning() {
+  live situation = session.today.situation()
+  live bar = session.advice.bar
+  live flow = session.advice.flow.map(rate => tenths(rate)) else "–"
+
+  <dl class="reckoning number">
+    <div class="total flow-now">
+      <dt>"Flow now"<small>"liters a minute"</small></dt><dd>{@flow}</dd>
+    </div>
+    <div class="total bar">
+      <dt>"The bar"<small>"what a minute is worth"</small></dt><dd>{tenths(@bar.total())}</dd>
+    </div>
+    <div><dt>"A trickle"<small>"the least worth having"</small></dt><dd>{tenths(trickle)}</dd></div>
+    <div>
+      <dt>"The line"<small>{wording.line_reason(@situation)}</small></dt>
+      <dd>"+{tenths(@bar.line)}"</dd>
+    </div>
+    <div>
+      <dt>"The pasteurizer"<small>{wording.pasteurizer_reason(@situation)}</small></dt>
+      <dd>"+{tenths(@bar.pasteurizer)}"</dd>
+    </div>
+  </dl>
+}
+
+view Controls() {
+  live overtime_left = if session.can_extend { session.today.overtime_left() } else { 0 }
+
+  <footer>
+    <div class="segmented" role="group" aria-label="Who empties the press">
+      for control in Control.all {
+        <button aria-pressed={control == session.control} on.click={session.set_control(control)}>
+          {control.label}
+        </button>
+      }
+    </div>
+    <p class="hint" class.notice={session.is_asking or @overtime_left > 0}>
+      if session.is_asking {
+        "Your call. The clock is stopped until you answer."
+      } else if @overtime_left > 0 {
+        "On your word, this load has {duration(@overtime_left)} to run past the advice."
+      } else {
+        {session.control.hint}
+      }
+    </p>
+  </footer>
+}

@@ -1,0 +1,44 @@
+// The page's title, the time of day, and the controls for the clock.
+import icons { Icon }
+import ../format
+import ../session { Speed }
+
+pub view TopBar() {
+  live plan = session.contest.plan
+
+  <header class="top-bar">
+    <hgroup>
+      <h1>"A Day at the Press"</h1>
+      <p>"{@plan.crowd.label}, day {@plan.number}"</p>
+    </hgroup>
+    <div class="row">
+      <p class="clock number">{format.time_of_day(session.today.now)}</p>
+      <PlayButton/>
+      <div class="segmented" role="group" aria-label="Speed">
+        for speed in Speed.all {
+          <button aria-pressed={speed == session.speed} on.click={session.set_speed(speed)}>
+            {speed.label}
+          </button>
+        }
+      </div>
+    </div>
+  </header>
+}
+
+view PlayButton() {
+  <button
+    class="play"
+    class.primary={session.is_paused}
+    disabled={session.is_over}
+    on.click={session.toggle_clock()}
+  >
+    <Icon name={if session.is_paused { icons.play } else { icons.pause }}/>
+    if not session.is_paused {
+      "Pause"
+    } else if session.today.now == 0 {
+      "Start"
+    } else {
+      "Resume"
+    }
+  </button>
+}

@@ -1,0 +1,77 @@
+// What the console says, in the owner's words.
+import ./advice { Advice, Situation, changeover }
+import ./day { Day, extension }
+import ./format { duration, liters }
+import ./growers { closing_time }
+
+pub type Tone = calm | go | stop
+pub data Headline { title: Text, detail: Text, tone: Tone = :calm }
+
+pub fn headline(day: Day, advice: Advice) -> Headline {
+  name = day.plant.batches.last()?.grower.name else ""
+  match day.stage {
+    :idle => idle_headline(day)
+    :loading(left) => Headline {
+      title: "Loading {name}’s apples",
+      detail: "The squeeze starts in {duration(left)}.",
+    }
+    :squeezing => verdict_headline(advice, day.plant.readings().size)
+    :emptying(left) => Headline {
+      title: "Emptying the press",
+      detail: "The pomace will be out in {duration(left)}.",
+    }
+  }
+}
+
+fn idle_headline(day: Day) -> Headline {
+  if day.is_over() {
+    Headline { title: "Closed for the day", detail: "Every tank is empty." }
+  } else if day.now >= closing_time {
+    Headline { title: "Closing up", detail: "The last of the juice is being bagged." }
+  } else if day.line.waiting.is_empty() {
+    Headline { title: "Waiting for a grower", detail: "Nobody is in line." }
+  } else {
+    Headline { title: "Waiting for a tank", detail: "Each tank still has someone else’s juice." }
+  }
+}
+
+fn verdict_headline(advice: Advice, now: Int) -> Headline {
+  curve = advice.curve else return Headline {
+    title: "Measuring the flow",
+    detail: "It takes a minute to fit a curve.",
+  }
+
+  if advice.verdict is :squeeze(left) {
+    gain = liters(curve.juice_between(now, now + left))
+    return Headline {
+      title: "Keep squeezing",
+      detail: "About {duration(left)} to go, for {gain} more.",
+      tone: :go,
+    }
+  }
+
+  gain = liters(curve.juice_between(now, now + extension))
+  Headline {
+    title: "Empty the press",
+    detail: "Another {duration(extension)} would give about {gain}.",
+    tone: :stop,
+  }
+}
+
+pub fn line_reason(situation: Situation) -> Text {
+  if situation.loads_waiting == 0 { return "no load is waiting" }
+  if situation.is_next_blocked { return "no tank is free for the next" }
+
+  loads = "{situation.loads_waiting.with_noun("load", "loads")} waiting"
+  if situation.growers_at_risk == 0 {
+    loads
+  } else {
+    "{loads}, {situation.growers_at_risk} may leave"
+  }
+}
+
+pub fn pasteurizer_reason(situation: Situation) -> Text {
+  if situation.backlog == 0 { return "nothing in hand" }
+  if situation.backlog < changeover { return "dry in {duration(situation.backlog)}" }
+  "fed for {duration(situation.backlog)}"
+}
