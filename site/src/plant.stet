@@ -51,6 +51,24 @@ pub fn Plant.readings(self) -> [Milliliters] {
   batch.meter.get(batch.loads_done) else []
 }
 
+// One load's readings, with whose load it is and which of theirs, counting from 1.
+pub data Squeeze { name: Text, number: Int, of: Int, readings: List<Milliliters> }
+
+// The most recent load that has any readings. It may have been emptied since.
+pub fn Plant.latest_squeeze(self) -> Squeeze? {
+  for batch in reverse @batches {
+    load = batch.meter.find_last_where(readings => not readings.is_empty()) else continue
+    return Squeeze {
+      name: batch.grower.name,
+      number: load + 1,
+      of: batch.meter.size,
+      readings: batch.meter[load],
+    }
+  }
+
+  none
+}
+
 pub fn Plant.admit(edit self, take grower: Grower) {
   proved require @has_free_tank()
 

@@ -3,6 +3,7 @@ import ../advice { trickle }
 import ../format { duration, tenths }
 import ../session { Control }
 import ../wording
+import ./flow_chart { FlowChart }
 
 pub view PressConsole() {
   live headline = wording.headline(session.today, session.advice)
@@ -16,6 +17,7 @@ pub view PressConsole() {
       <Buttons/>
     </header>
     <div class="readout">
+      <FlowChart/>
       <Reckoning/>
     </div>
     <Controls/>
