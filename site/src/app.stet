@@ -1,12 +1,14 @@
 // A Day at the Press. The rules are in this folder, the state in session.stet and the views in ui/.
 import ./session
 import ./ui/console { PressConsole }
+import ./ui/scene { Scene }
 import ./ui/top_bar { TopBar }
 
 view Page() {
   <div class="page" class.stopped={not session.is_running}>
     <TopBar/>
     <main>
+      <Scene/>
       <div class="desk">
         <PressConsole/>
       </div>
