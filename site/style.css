@@ -26,7 +26,8 @@ main { display: grid; grid-template-columns: minmax(0, 1fr); gap: 0.75rem; }
   background: var(--paper);
 }
 
-h2 { font-size: 1.15rem; }
+h2, h3 { font-family: var(--font-heading); }
+h2 { font-size: 1.25rem; }
 
 .desk { display: grid; grid-template-columns: 19rem minmax(0, 1fr) 15rem; gap: 0.75rem; }
 .desk > .console { grid-column: 2; }

@@ -43,6 +43,13 @@ pub fn Plant.is_drained(self) -> Bool { @served == @batches.size }
 // The batches that have a tank now, starting with the one that feeds the pasteurizer.
 pub fn Plant.in_progress(self) -> [Batch] { @batches[@served..] }
 
+pub fn Plant.batch_in(self, tank: Int) -> Batch? {
+  @in_progress().first_where(batch => batch.tank == tank)
+}
+
+// The batch whose bags are at the bagger. They stay there until the next grower's begin.
+pub fn Plant.latest_bagged(self) -> Batch? { @batches.last_where(batch => batch.bagged() > 0) }
+
 pub fn Plant.juice(self) -> Int { @batches.sum(batch => batch.juice()) }
 
 // The readings so far of the load that's in the press.

@@ -13,7 +13,7 @@ header, footer { display: flex; flex-wrap: wrap; align-items: center; gap: 0.5re
 header { justify-content: space-between; }
 
 .verdict { flex: 1 1 18rem; }
-.verdict h2 { font-size: 1.5rem; }
+.verdict h2 { font-size: 1.65rem; }
 .verdict p { margin: 0; color: var(--muted-foreground); }
 .tone-go h2 { color: var(--go); }
 .tone-stop h2 { color: var(--bar); }

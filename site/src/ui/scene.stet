@@ -2,6 +2,7 @@
 import ../session
 import ./landscape { Landscape }
 import ./people { People }
+import ./trailer { Trailer }
 
 pub view Scene() {
   <section class="scene" aria-label="The press">
@@ -11,6 +12,7 @@ pub view Scene() {
       aria-label="Growers lined up at a cider press on a trailer"
     >
       <Landscape now={session.today.now}/>
+      <Trailer day={session.today}/>
       <People day={session.today}/>
     </svg>
   </section>

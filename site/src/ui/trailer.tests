@@ -1,0 +1,30 @@
+import test_tabs { becomes_true, css, wait }
+import ../page_helpers { open_page, play_to_first_question, text_of }
+
+with test_tabs
+
+test "what has been pressed is shown in the tank and the bags" {
+  tab = open_page()
+  expect text_of(tab, ".tank text") == "Ximena | 0.0 L | clean | clean"
+
+  // Of 56.698 L, 11 have been bagged in the ten ticks since the heater reached 72 degrees.
+  play_to_first_question(tab)
+  expect text_of(tab, ".tank text") == "Ximena | 45.6 L | clean | clean"
+  expect text_of(tab, ".temperature") == "75.6 °C" and text_of(tab, ".stack") == "Ximena: 2 bags"
+  expect tab.count(css(".box")) == 2 and tab.count(css(".jug")) == 0
+
+  tab.click("Empty now")
+  expect becomes_true(1m, () => tab.count(css(".jug")) == 1)
+  expect tab.count(css(".box")) == 11 and tab.texts(css(".tank .name")) == ["Priya"]
+}
+
+test "juice is drawn going around while the heater is too cool, and never into a bag" {
+  tab = open_page()
+  tab.click("Start")
+  wait(10s)
+  expect tab.is_visible("too cool: going around again") and tab.count(css(".stream.cool")) == 1
+  expect tab.count(css(".box")) == 0 and tab.is_visible("Pasteurizer: reheating")
+
+  always(() => tab.count(css(".too-cool")) + tab.count(css(".stream.hot")) < 2, () => wait(10s))
+  expect tab.count(css(".stream.hot")) == 1 and tab.count(css(".stream.cool")) == 0
+}
