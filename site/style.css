@@ -26,15 +26,18 @@ main { display: grid; grid-template-columns: minmax(0, 1fr); gap: 0.75rem; }
   background: var(--paper);
 }
 
+.panel > header { display: flex; flex-wrap: wrap; align-items: baseline; justify-content: space-between; gap: 0.25rem 1rem; }
+
 h2, h3 { font-family: var(--font-heading); }
 h2 { font-size: 1.25rem; }
 
 .desk { display: grid; grid-template-columns: 19rem minmax(0, 1fr) 15rem; gap: 0.75rem; }
-.desk > .console { grid-column: 2; }
+.desk > .line { grid-area: 1 / 1; }
 
 @media (width < 72rem) {
   .desk { grid-template-columns: repeat(2, minmax(0, 1fr)); }
-  .desk > .console { grid-area: 1 / 1 / 2 / -1; }
+  .desk > .console { grid-column: 1 / -1; }
+  .desk > .line { grid-area: auto; }
 }
 
 @media (width < 40rem) {

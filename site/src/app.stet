@@ -1,6 +1,7 @@
 // A Day at the Press. The rules are in this folder, the state in session.stet and the views in ui/.
 import ./session
 import ./ui/console { PressConsole }
+import ./ui/line_panel { LinePanel, SendHomeDialog }
 import ./ui/scene { Scene }
 import ./ui/top_bar { TopBar }
 
@@ -11,7 +12,13 @@ view Page() {
       <Scene/>
       <div class="desk">
         <PressConsole/>
+        <LinePanel/>
       </div>
     </main>
+    if session.prompt is some(prompt) {
+      match prompt {
+        :send_home(grower) => <SendHomeDialog grower={grower}/>
+      }
+    }
   </div>
 }

@@ -2,7 +2,7 @@
 import ./apples { longest_squeeze }
 import ./contest { Contest }
 import ./day { Policy }
-import ./growers { Plan }
+import ./growers { Grower, Plan }
 
 pub table Speed | label: Str | ticks_per_second: F64 {
   normal        | "1×"       | 3.0
@@ -16,6 +16,9 @@ pub table Control | label: Str | policy: Policy | hint: Str {
   by_hand         | "By hand"  | :nothing       | "The console only advises. A forgotten load ends at 20 minutes."
 }
 
+// The clock waits while one of these dialogs is open.
+pub type Prompt = send_home(Grower)
+
 const first_plan = Plan { crowd: :busy, number: 8 }
 
 // A hidden tab gets no frames, so a longer gap than this counts as a short one.
@@ -24,6 +27,7 @@ const longest_frame_ms = 250.0
 pub var contest = Contest(first_plan)
 pub var speed = Speed.normal
 pub var control = Control.console
+pub var prompt: Prompt? = none
 var is_playing = false
 
 pub live today = @contest.owner.day
@@ -31,7 +35,7 @@ pub live advice = @today.advice()
 pub live is_over = @contest.is_over()
 pub live is_paused = not @is_playing
 pub live is_asking = @control == :ask and @today.is_due(:console)
-pub live is_running = @is_playing and not @is_asking and not @is_over
+pub live is_running = @is_playing and @prompt is none and not @is_asking and not @is_over
 
 pub live can_empty = @today.stage == :squeezing
 
@@ -67,3 +71,14 @@ pub fn empty_press() { @contest.owner.day.empty() }
 pub fn squeeze_longer() {
   if @can_extend { @contest.owner.day.extend() }
 }
+
+pub fn move_grower(id: Int, ahead_of: Int?) { @contest.owner.day.move(id, ahead_of) }
+
+pub fn send_home(id: Int) {
+  @contest.owner.day.send_home(id)
+  close_prompt()
+}
+
+pub fn open_prompt(opened: Prompt) { @prompt = opened }
+
+pub fn close_prompt() { @prompt = none }

@@ -2,7 +2,7 @@
 import ./advice { Advice, Situation, changeover }
 import ./day { Day, extension }
 import ./format { duration, liters }
-import ./growers { closing_time }
+import ./growers { Grower, closing_time }
 
 pub type Tone = calm | go | stop
 pub data Headline { title: Text, detail: Text, tone: Tone = :calm }
@@ -74,4 +74,8 @@ pub fn pasteurizer_reason(situation: Situation) -> Text {
   if situation.backlog == 0 { return "nothing in hand" }
   if situation.backlog < changeover { return "dry in {duration(situation.backlog)}" }
   "fed for {duration(situation.backlog)}"
+}
+
+pub fn apples_of(grower: Grower) -> Text {
+  "{grower.loads.size.with_noun("load", "loads")} of {grower.ripeness.name} {grower.variety.label}"
 }
