@@ -10,7 +10,7 @@
   --rule: light-dark(#e8dbc3, #37302a);
 }
 
-body { background: var(--page); }
+html, body { background: var(--page); }
 
 .page { max-width: 86rem; margin-inline: auto; padding: 0 1rem 2rem; outline: none; }
 main { display: grid; grid-template-columns: minmax(0, 1fr); gap: 0.75rem; }
@@ -28,6 +28,7 @@ main { display: grid; grid-template-columns: minmax(0, 1fr); gap: 0.75rem; }
 
 .panel > header { display: flex; flex-wrap: wrap; align-items: baseline; justify-content: space-between; gap: 0.25rem 1rem; }
 
+p { margin: 0; }
 h2, h3 { font-family: var(--font-heading); }
 h2 { font-size: 1.25rem; }
 

@@ -1,7 +1,7 @@
 // When to empty the press. Each minute of squeezing is a minute that the next load has to wait, so
 // the console sets a bar for what that minute is worth, and says to stop when the flow is under it.
 import ./curve { Curve }
-import ./units { Milliliters, Ticks, minutes }
+import ./units { Milliliters, Ticks, minutes, whole_tenths }
 
 // Between two squeezes, the press is emptied and then loaded.
 pub const emptying_time = minutes(2)
@@ -50,9 +50,6 @@ pub fn Situation.bar(self) -> Bar {
     pasteurizer: whole_tenths(starved_ticks * flow_per_starved_tick),
   }
 }
-
-// The parts of the bar are shown to a tenth of a liter, and this makes them add up on the screen.
-fn whole_tenths(flow: Int) -> Int { flow / 100 * 100 }
 
 // A longer line or a hungrier pasteurizer never makes the console more patient.
 pub proof fn pressure_never_lowers_the_bar(calm: Situation, rushed: Situation) {

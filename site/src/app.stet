@@ -3,6 +3,8 @@ import ./session
 import ./ui/console { PressConsole }
 import ./ui/line_panel { LinePanel, SendHomeDialog }
 import ./ui/scene { Scene }
+import ./ui/scoreboard { Scoreboard }
+import ./ui/timeline { Timeline }
 import ./ui/top_bar { TopBar }
 
 view Page() {
@@ -13,7 +15,9 @@ view Page() {
       <div class="desk">
         <PressConsole/>
         <LinePanel/>
+        <Scoreboard/>
       </div>
+      <Timeline/>
     </main>
     if session.prompt is some(prompt) {
       match prompt {

@@ -2,7 +2,7 @@
 import ./day { Day, Policy }
 import ./diary { Diary }
 import ./growers { Plan }
-import ./units { minutes }
+import ./units { minutes, whole_tenths }
 
 pub data Contest { plan: Plan, owner: Diary, console: Diary }
 
@@ -26,7 +26,7 @@ pub fn Contest.finish(edit self) {
 pub data Outcome { juice: Int, sent_home: Int }
 
 pub fn outcome(day: Day) -> Outcome {
-  Outcome { juice: day.plant.juice(), sent_home: day.line.sent_home.size }
+  Outcome { juice: whole_tenths(day.plant.juice()), sent_home: day.line.sent_home.size }
 }
 
 // What the owner has made of the day, less what the console alone has.

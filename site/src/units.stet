@@ -7,3 +7,6 @@ pub const seconds_per_tick = 10
 pub const ticks_per_minute = 60 / seconds_per_tick
 
 pub fn minutes(count: Int) -> Int { count * ticks_per_minute }
+
+// The page shows liters to one decimal. Amounts that are cut down to that still add up on screen.
+pub fn whole_tenths(milliliters: Int) -> Int { milliliters / 100 * 100 }

@@ -79,3 +79,9 @@ pub fn pasteurizer_reason(situation: Situation) -> Text {
 pub fn apples_of(grower: Grower) -> Text {
   "{grower.loads.size.with_noun("load", "loads")} of {grower.ripeness.name} {grower.variety.label}"
 }
+
+// `extra` is how many more growers the owner has sent home than the console alone has.
+pub fn sent_home_compared(extra: Int) -> Text {
+  if extra == 0 { return "the same as the console alone" }
+  "{extra.abs()} {if extra > 0 { "more" } else { "fewer" }} than the console alone"
+}

@@ -64,7 +64,7 @@ view Waiting(grower: Grower, turn: Turn) {
       <small>{wording.apples_of(grower)}</small>
       <small class="times number">
         if turn.is_too_late {
-          "Leaves at {time_of_day(grower.leaves_at)}, before their turn"
+          "Likely to give up at {time_of_day(grower.leaves_at)}"
         } else {
           "Turn about {time_of_day(turn.at)}, leaves at {time_of_day(grower.leaves_at)}"
         }

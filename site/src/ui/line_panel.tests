@@ -40,7 +40,7 @@ test "sending someone home is asked first, and the clock waits for the answer" {
 test "a grower whose turn will come too late is flagged, and then leaves" {
   tab = open_page()
   for button in ["By hand", "16×", "Start"] { tab.click(button) }
-  expect becomes_true(1m, () => tab.is_visible("Leaves at 10:04, before their turn"))
+  expect becomes_true(1m, () => tab.is_visible("Likely to give up at 10:04"))
   expect becomes_true(1m, () => text_of(tab, ".figure.leaving") == "Ines")
   expect text_of(tab, ".clock") == "10:04" and not tab.is_visible("Send Ines home")
 }

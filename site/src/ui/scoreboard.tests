@@ -1,0 +1,34 @@
+import test_tabs { becomes_true, css }
+import ../page_helpers { open_page, play_to_first_question, text_of }
+
+with test_tabs
+
+test "two minutes past the advice show as liters gained, and as overtime on the timeline" {
+  tab = open_page()
+  play_to_first_question(tab)
+  expect text_of(tab, ".gained dd") == "0.0 L | 56.6 L against its 56.6 L"
+
+  // Ximena's readings in those two minutes add up to 4.3 L.
+  tab.click("2 min longer")
+  expect becomes_true(1m, () => tab.count(css(".asking")) == 1)
+  expect text_of(tab, ".gained dd") == "+4.3 L | 60.9 L against its 56.6 L"
+  expect text_of(tab, ".overtime dd") == "4.3 L | in 2 min of the press’s time"
+  expect text_of(tab, ".score.better") == "+4.3 L"
+
+  expect tab.attribute(css(".lane:nth-child(1) .overtime"), "d") == "M52 9h12"
+  expect tab.attribute(css(".lane:nth-child(1) .squeezing"), "d") == "M18 9h34"
+  expect tab.attribute(css(".lane:nth-child(2) .changeover"), "d") == "M0 9h18M52 9h12"
+  expect tab.attribute(css(".lane:nth-child(2) .reheating"), "d") == "M19 25h23"
+  expect text_of(tab, ".lane:nth-child(1) small") == "3 min 50 s reheating"
+}
+
+test "a grower who's sent home counts against the owner, and not the console" {
+  tab = open_page()
+  expect text_of(tab, ".sent-home dd") == "0 | the same as the console alone"
+  tab.click("Send Nell home")
+  tab.click("Send home")
+  expect text_of(tab, ".sent-home dd") == "1 | 1 more than the console alone"
+  expect text_of(tab, ".score.worse") == "1"
+  expect tab.attribute(css(".lane:nth-child(1) .mark"), "title") == "Nell, 9:00"
+  expect tab.count(css(".mark")) == 1
+}

@@ -1,0 +1,73 @@
+// How the press and the pasteurizer have spent the day, for the owner and for the console alone.
+import ../diary { Diary, PressWork, Span }
+import ../format { duration, time_of_day }
+import ../growers { closing_time }
+import ../heater { Activity }
+import ../session
+import ../units { minutes }
+
+pub view Timeline() {
+  live contest = session.contest
+  live length =
+    max(closing_time + minutes(30), max(@contest.owner.day.now, @contest.console.day.now))
+
+  <section class="panel timeline" aria-label="Timeline">
+    <header>
+      <h2>"Where the time went"</h2>
+      <ul class="legend">
+        <li><span class="key squeezing"></span>"squeezing"</li>
+        <li><span class="key overtime"></span>"past the advice"</li>
+        <li><span class="key changeover"></span>"changing loads"</li>
+        <li><span class="key bagging"></span>"bagging"</li>
+        <li><span class="key reheating"></span>"reheating"</li>
+        <li><span class="cross">"✕"</span>"sent home"</li>
+      </ul>
+    </header>
+    <div class="lanes">
+      <Lane label="Your day" diary={@contest.owner} length={@length}/>
+      <Lane label="Console alone" diary={@contest.console} length={@length}/>
+      <div class="hours number">
+        for tick in 0..=closing_time by minutes(60) {
+          <span style.left="{percent(tick, @length)}%">{time_of_day(tick)}</span>
+        }
+      </div>
+    </div>
+  </section>
+}
+
+fn percent(tick: Int, length: Int) -> F64 { (100.0 * F64(tick) / F64(length)).round_to(2) }
+
+// One path for all the spans of a kind, in which a tick is one unit wide.
+fn strokes<T: Equal + Copy>(spans: [Span<T>], kind: T, y: Int) -> Text {
+  spans.filter(span => span.spent == kind).map(span => "M{span.from} {y}h{span.ticks}").join("")
+}
+
+view Lane(label: Str, diary: Diary, length: Int) {
+  <div class="lane">
+    <p><strong>{label}</strong><small>"{duration(diary.reheating_ticks())} reheating"</small></p>
+    <div class="track">
+      <svg
+        viewBox="0 0 {length} 30"
+        preserveAspectRatio="none"
+        role="img"
+        aria-label="{label}: the press above, and the pasteurizer below"
+      >
+        for work in [PressWork.changeover, :squeezing, :overtime] {
+          <path class="press {work.name}" d={strokes(diary.press, work, 9)}/>
+        }
+        for activity in [Activity.bagging, :reheating] {
+          <path class="heater {activity.name}" d={strokes(diary.heater, activity, 25)}/>
+        }
+      </svg>
+      for departure in diary.day.line.sent_home key departure.grower.id {
+        <span
+          class="cross mark"
+          style.left="{percent(departure.at, length)}%"
+          title="{departure.grower.name}, {time_of_day(departure.at)}"
+        >
+          "✕"
+        </span>
+      }
+    </div>
+  </div>
+}
