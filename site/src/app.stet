@@ -1,6 +1,7 @@
 // A Day at the Press. The rules are in this folder, the state in session.stet and the views in ui/.
 import ./session
 import ./ui/console { PressConsole }
+import ./ui/ledger { Ledger }
 import ./ui/line_panel { LinePanel, SendHomeDialog }
 import ./ui/scene { Scene }
 import ./ui/scoreboard { Scoreboard }
@@ -18,6 +19,7 @@ view Page() {
         <Scoreboard/>
       </div>
       <Timeline/>
+      <Ledger/>
     </main>
     if session.prompt is some(prompt) {
       match prompt {

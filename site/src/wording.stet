@@ -3,6 +3,7 @@ import ./advice { Advice, Situation, changeover }
 import ./day { Day, extension }
 import ./format { duration, liters }
 import ./growers { Grower, closing_time }
+import ./line { Reason }
 
 pub type Tone = calm | go | stop
 pub data Headline { title: Text, detail: Text, tone: Tone = :calm }
@@ -84,4 +85,10 @@ pub fn apples_of(grower: Grower) -> Text {
 pub fn sent_home_compared(extra: Int) -> Text {
   if extra == 0 { return "the same as the console alone" }
   "{extra.abs()} {if extra > 0 { "more" } else { "fewer" }} than the console alone"
+}
+
+pub table why_gone(reason: Reason) -> Str {
+  :out_of_time => "couldn’t wait"
+  :closing     => "still in line at closing"
+  :owner       => "sent by you"
 }

@@ -1,0 +1,46 @@
+// What each grower who has been served takes home.
+import fields
+import ./batch { Batch }
+import ./plant { Plant }
+import ./wording
+
+pub data Receipt {
+  // The first grower to be served is number 1.
+  number: Int,
+  name: Text,
+  apples: Text,
+  squeezed_ticks: Int,
+  juice: Int,
+  bags: Int,
+  remainder: Int,
+  sent_around: Int,
+  coolest: Int?,
+}
+
+pub Receipt is fields.Fields
+
+pub fn receipts(plant: Plant) -> List<Receipt> {
+  claim result.size == plant.served
+  claim every place, receipt in result {
+    receipt.name == plant.batches[place].grower.name
+      and receipt.juice == plant.batches[place].meter.sum(readings => readings.sum())
+      and receipt.juice == receipt.bags * 5000 + receipt.remainder
+      and 0 <= receipt.remainder < 5000
+  }
+
+  List.filled_by(plant.served, place => receipt_for(plant.batches[place], place + 1))
+}
+
+fn receipt_for(batch: Batch, number: Int) -> Receipt {
+  Receipt {
+    number,
+    name: batch.grower.name,
+    apples: wording.apples_of(batch.grower),
+    squeezed_ticks: batch.meter.sum(readings => readings.size),
+    juice: batch.juice(),
+    bags: batch.bags,
+    remainder: batch.remainder,
+    sent_around: batch.sent_around,
+    coolest: batch.coolest_bagged,
+  }
+}
