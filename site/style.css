@@ -28,16 +28,17 @@ main { display: grid; grid-template-columns: minmax(0, 1fr); gap: 0.75rem; }
 
 .panel > header { display: flex; flex-wrap: wrap; align-items: baseline; justify-content: space-between; gap: 0.25rem 1rem; }
 
-p { margin: 0; }
+p, h2, h3 { margin: 0; }
 h2, h3 { font-family: var(--font-heading); }
 h2 { font-size: 1.25rem; }
 
 .desk { display: grid; grid-template-columns: 19rem minmax(0, 1fr) 15rem; gap: 0.75rem; }
 .desk > .line { grid-area: 1 / 1; }
+.desk > .report { grid-column: span 2; }
 
 @media (width < 72rem) {
   .desk { grid-template-columns: repeat(2, minmax(0, 1fr)); }
-  .desk > .console { grid-column: 1 / -1; }
+  .desk > :is(.console, .report, .report + *) { grid-column: 1 / -1; }
   .desk > .line { grid-area: auto; }
 }
 

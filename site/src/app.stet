@@ -2,7 +2,9 @@
 import ./session
 import ./ui/console { PressConsole }
 import ./ui/ledger { Ledger }
-import ./ui/line_panel { LinePanel, SendHomeDialog }
+import ./ui/line_panel { LinePanel }
+import ./ui/prompts { Prompts }
+import ./ui/report { Report }
 import ./ui/scene { Scene }
 import ./ui/scoreboard { Scoreboard }
 import ./ui/timeline { Timeline }
@@ -14,17 +16,17 @@ view Page() {
     <main>
       <Scene/>
       <div class="desk">
-        <PressConsole/>
-        <LinePanel/>
+        if session.is_over {
+          <Report/>
+        } else {
+          <PressConsole/>
+          <LinePanel/>
+        }
         <Scoreboard/>
       </div>
       <Timeline/>
       <Ledger/>
     </main>
-    if session.prompt is some(prompt) {
-      match prompt {
-        :send_home(grower) => <SendHomeDialog grower={grower}/>
-      }
-    }
+    <Prompts/>
   </div>
 }

@@ -18,3 +18,8 @@ pub fn play_to_first_question(tab: BrowserTab) {
   tab.click("Start")
   wait_for_verdict(tab, "Empty the press")
 }
+
+pub fn skip_to_closing(tab: BrowserTab) {
+  tab.click("Skip to closing")
+  tab.click("Finish the day")
+}

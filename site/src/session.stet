@@ -17,7 +17,7 @@ pub table Control | label: Str | policy: Policy | hint: Str {
 }
 
 // The clock waits while one of these dialogs is open.
-pub type Prompt = send_home(Grower)
+pub type Prompt = send_home(Grower) | finish
 
 const first_plan = Plan { crowd: :busy, number: 8 }
 
@@ -76,6 +76,11 @@ pub fn move_grower(id: Int, ahead_of: Int?) { @contest.owner.day.move(id, ahead_
 
 pub fn send_home(id: Int) {
   @contest.owner.day.send_home(id)
+  close_prompt()
+}
+
+pub fn finish_day() {
+  @contest.finish()
   close_prompt()
 }
 

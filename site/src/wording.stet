@@ -1,5 +1,6 @@
 // What the console says, in the owner's words.
 import ./advice { Advice, Situation, changeover }
+import ./contest { Outcome }
 import ./day { Day, extension }
 import ./format { duration, liters }
 import ./growers { Grower, closing_time }
@@ -91,4 +92,12 @@ pub table why_gone(reason: Reason) -> Str {
   :out_of_time => "couldn’t wait"
   :closing     => "still in line at closing"
   :owner       => "sent by you"
+}
+
+pub fn closing_verdict(difference: Outcome) -> Str {
+  (gained, extra_home) = (difference.juice, difference.sent_home)
+  if gained == 0 and extra_home == 0 { return "You matched the console" }
+  if gained >= 0 and extra_home <= 0 { return "You beat the console" }
+  if gained <= 0 and extra_home >= 0 { return "The console did better" }
+  if gained > 0 { "More juice, but more sent home" } else { "Fewer sent home, but less juice" }
 }

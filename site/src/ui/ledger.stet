@@ -8,14 +8,14 @@ import ../wording
 pub view Ledger() {
   live rows = receipts(session.today.plant)
   live columns = [
-    column("number", "No.", numeric: true),
+    column("number", "No.", width: 72, numeric: true),
     column("name", "Grower"),
-    column("apples", "Apples"),
+    column("apples", "Apples", width: 250),
     column("squeezed_ticks", "Squeezed for", numeric: true),
     column("juice", "Yield", numeric: true),
     column("bags", "5 L bags", numeric: true),
     column("remainder", "Remainder", numeric: true),
-    column("sent_around", "Went around again", numeric: true),
+    column("sent_around", "Went around", numeric: true),
     column("coolest", "Coolest bagged", numeric: true),
   ]
   live table =

@@ -1,7 +1,6 @@
 // The growers who are waiting, whom the owner can put in another order or send home.
 import icons { Icon }
 import extra/sortable { Sortable }
-import widgets/dialog
 import ../format { time_of_day }
 import ../growers { Grower, closing_time }
 import ../line { Turn }
@@ -78,15 +77,4 @@ view Waiting(grower: Grower, turn: Turn) {
       <Icon name={icons.x}/>
     </button>
   </div>
-}
-
-pub view SendHomeDialog(grower: Grower) {
-  <dialog.Dialog class="stack" aria-label="Send a grower home" on.close={session.close_prompt()}>
-    <h2>"Send {grower.name} home?"</h2>
-    <p>"Their {wording.apples_of(grower)} won’t be pressed today."</p>
-    <footer class="row">
-      <button class="end" on.click={session.close_prompt()}>"Let them wait"</button>
-      <button class="danger" on.click={session.send_home(grower.id)}>"Send home"</button>
-    </footer>
-  </dialog.Dialog>
 }

@@ -21,6 +21,9 @@ pub view TopBar() {
           </button>
         }
       </div>
+      <button class="ghost" disabled={session.is_over} on.click={session.open_prompt(:finish)}>
+        <Icon name={icons.skip_forward}/>"Skip to closing"
+      </button>
     </div>
   </header>
 }
@@ -28,12 +31,14 @@ pub view TopBar() {
 view PlayButton() {
   <button
     class="play"
-    class.primary={session.is_paused}
+    class.primary={session.is_paused and not session.is_over}
     disabled={session.is_over}
     on.click={session.toggle_clock()}
   >
     <Icon name={if session.is_paused { icons.play } else { icons.pause }}/>
-    if not session.is_paused {
+    if session.is_over {
+      "Closed"
+    } else if not session.is_paused {
       "Pause"
     } else if session.today.now == 0 {
       "Start"

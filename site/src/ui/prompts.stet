@@ -1,0 +1,38 @@
+// The page's dialogs. The clock waits while one is open.
+import widgets/dialog
+import ../session
+import ../wording
+
+pub view Prompts() {
+  if session.prompt is some(prompt) {
+    match prompt {
+      :send_home(grower) => <Question
+        title="Send {grower.name} home?"
+        decline="Let them wait"
+        accept="Send home"
+        on.accept={session.send_home(grower.id)}
+      >
+        "Their {wording.apples_of(grower)} won’t be pressed today."
+      </Question>
+      :finish => <Question
+        title="Skip to closing?"
+        decline="Keep playing"
+        accept="Finish the day"
+        on.accept={session.finish_day()}
+      >
+        "The console will run the rest of the day for you."
+      </Question>
+    }
+  }
+}
+
+view Question(title: Str, decline: Str, accept: Str, children: view(), on.accept) {
+  <dialog.Dialog class="stack" aria-label={title} on.close={session.close_prompt()}>
+    <h2>{title}</h2>
+    <p>children()</p>
+    <footer class="row">
+      <button class="end" on.click={session.close_prompt()}>{decline}</button>
+      <button class="primary" on.click={on.accept()}>{accept}</button>
+    </footer>
+  </dialog.Dialog>
+}

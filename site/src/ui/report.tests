@@ -1,0 +1,53 @@
+import test_tabs { BrowserTab, css }
+import ../page_helpers { open_page, skip_to_closing, text_of }
+
+with test_tabs
+
+test "a day that's left to the console matches it, and the receipts account for everyone" {
+  tab = open_page()
+  skip_to_closing(tab)
+  expect text_of(tab, ".report h2") == "You matched the console"
+  expect text_of(tab, ".summary")
+    == "You pressed 1,839.1 L for 19 growers, and 3 went home without juice."
+  expect tab.count(css(".gone .badge")) == 3
+    and text_of(tab, ".totals").starts_with("19 growers served")
+  expect tab.is_disabled("Skip to closing") and tab.is_disabled("Closed")
+}
+
+test "the chart puts each way of running the day at its liters and its growers sent home" {
+  tab = open_page()
+  for name in ["Priya", "Nell"] {
+    tab.click("Send {name} home")
+    tab.click("Send home")
+  }
+
+  skip_to_closing(tab)
+  expect text_of(tab, ".report h2") == "The console did better"
+  expect text_of(tab, ".gained dd") == "−28.7 L | 1,810.4 L against its 1,839.1 L"
+  expect text_of(tab, ".best-timer")
+    == "The gray dots squeeze every load for the same time. The best of them is 5 minutes, with 1,753.7 L and 4 sent home."
+
+  // The scales run from 800 to 2,000 liters, and from 0 to 13 growers.
+  expect tab.attribute(css(".ours"), "transform") == "translate(196 68)"
+  expect tab.attribute(css(".theirs"), "transform") == "translate(196 62)"
+  expect tab.attribute(css(".timed", text: "5 min"), "transform") == "translate(227 81)"
+}
+
+fn column_of(tab: BrowserTab, place: Int) -> List<F64> {
+  tab.texts(css(".ledger tbody td:nth-child({place})"))
+    .map(text => text.replace(" L", "").to_float() else panic("not a number"))
+}
+
+test "at closing, each receipt's bags and remainder make its yield, and the yields make the total" {
+  tab = open_page()
+  tab.resize(1366, 2400)
+  skip_to_closing(tab)
+  (yields, bags, remainders) = (column_of(tab, 5), column_of(tab, 6), column_of(tab, 7))
+  expect yields.size == 19
+  for row, juice in yields {
+    expect juice.is_near(bags[row] * 5.0 + remainders[row], 0.001)
+  }
+
+  // Each of the 19 yields is rounded down by less than a tenth.
+  expect 1839.1 - 1.9 < yields.sum() <= 1839.1
+}
