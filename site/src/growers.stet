@@ -37,6 +37,10 @@ pub data Grower {
   leaves_at: Ticks,
 } where loads.size >= 1
 
+pub fn Plan.next(self) -> Plan {
+  Plan { crowd: @crowd, number: DayNumber.of(@number + 1) else 1 }
+}
+
 // The growers are in order of arrival, and each one's id is their place in that order.
 pub fn Plan.growers(self) -> List<Grower> {
   var rng = random.stream(@number, Int(@crowd))

@@ -16,3 +16,5 @@ test "a day can be played again, and the next day is different" {
   expect plan.growers() == plan.growers()
   expect plan.growers() != Plan { crowd: :busy, number: 8 }.growers()
 }
+
+expect Plan { crowd: :quiet, number: 9999 }.next() == Plan { crowd: :quiet, number: 1 }

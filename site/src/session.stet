@@ -1,8 +1,9 @@
 // The page's state: the day that's being played, and the clock that drives it.
+import router
 import ./apples { longest_squeeze }
 import ./contest { Contest }
 import ./day { Policy }
-import ./growers { Grower, Plan }
+import ./growers { Crowd, DayNumber, Grower, Plan }
 
 pub table Speed | label: Str | ticks_per_second: F64 {
   normal        | "1×"       | 3.0
@@ -17,14 +18,14 @@ pub table Control | label: Str | policy: Policy | hint: Str {
 }
 
 // The clock waits while one of these dialogs is open.
-pub type Prompt = send_home(Grower) | finish
+pub type Prompt = send_home(Grower) | finish | new_day
 
 const first_plan = Plan { crowd: :busy, number: 8 }
 
 // A hidden tab gets no frames, so a longer gap than this counts as a short one.
 const longest_frame_ms = 250.0
 
-pub var contest = Contest(first_plan)
+pub var contest = Contest(plan_in_address())
 pub var speed = Speed.normal
 pub var control = Control.console
 pub var prompt: Prompt? = none
@@ -58,6 +59,20 @@ task run_clock {
       ticks_owed -= 1.0
     }
   }
+}
+
+// The address names the day, so that a friend who's sent the link gets the same growers.
+fn plan_in_address() -> Plan {
+  crowd = Crowd.from_name(router.query("crowd") else "")
+  number = DayNumber.of(router.query("day")?.to_int() else 0)
+  Plan { crowd: crowd else first_plan.crowd, number: number else first_plan.number }
+}
+
+pub fn begin_day(plan: Plan) {
+  @contest = Contest(plan)
+  @is_playing = false
+  close_prompt()
+  router.replace("?crowd={plan.crowd.name}&day={plan.number}")
 }
 
 pub fn toggle_clock() { @is_playing = not @is_playing }

@@ -2,6 +2,7 @@
 import widgets/dialog
 import ../session
 import ../wording
+import ./new_day { NewDay }
 
 pub view Prompts() {
   if session.prompt is some(prompt) {
@@ -22,6 +23,7 @@ pub view Prompts() {
       >
         "The console will run the rest of the day for you."
       </Question>
+      :new_day => <NewDay/>
     }
   }
 }

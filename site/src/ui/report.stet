@@ -23,6 +23,12 @@ pub view Report() {
           "The gray dots squeeze every load for the same time. The best of them is {best.squeeze_minutes} minutes, with {liters(best.outcome.juice)} and {best.outcome.sent_home} sent home."
         </p>
       }
+      <div class="row">
+        <button class="primary" on.click={session.begin_day(session.contest.plan)}>
+          "Play this day again"
+        </button>
+        <button on.click={session.begin_day(session.contest.plan.next())}>"Next day"</button>
+      </div>
     </div>
     <TradeOff ours={@ours} theirs={@theirs} timed={@timed}/>
   </section>

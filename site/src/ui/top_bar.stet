@@ -24,6 +24,9 @@ pub view TopBar() {
       <button class="ghost" disabled={session.is_over} on.click={session.open_prompt(:finish)}>
         <Icon name={icons.skip_forward}/>"Skip to closing"
       </button>
+      <button class="ghost" on.click={session.open_prompt(:new_day)}>
+        <Icon name={icons.sunrise}/>"New day"
+      </button>
     </div>
   </header>
 }

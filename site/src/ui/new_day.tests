@@ -1,0 +1,49 @@
+import test_tabs { css, wait }
+import ../page_helpers { open_page, skip_to_closing, text_of }
+
+with test_tabs
+
+test "a new day starts paused at nine, and its address brings the same growers back" {
+  tab = open_page()
+  tab.click("Start")
+  wait(5s)
+  tab.click("New day")
+  expect tab.is_visible("The day that you’re playing will be dropped.")
+  tab.type(css("select"), "festival")
+  tab.type("Day number", "42")
+  tab.click("Set up the press")
+  wait(5s)
+  expect text_of(tab, ".clock") == "9:00" and tab.is_visible("Harvest festival, day 42")
+
+  line = text_of(tab, ".waiting")
+  tab.reload()
+  expect tab.is_visible("Harvest festival, day 42") and text_of(tab, ".waiting") == line
+}
+
+test "a bad day number is refused, and Cancel goes back to the day in hand" {
+  tab = open_page()
+  tab.click("Start")
+  wait(2.5s)
+  tab.click("New day")
+  tab.type("Day number", each("", "0", "10000", "soon"))
+  expect tab.is_disabled("Set up the press")
+  tab.click("Cancel")
+  wait(2.2s)
+  expect text_of(tab, ".clock") == "9:02" and tab.is_visible("Busy Saturday, day 8")
+}
+
+test "an address that makes no sense opens the first day" {
+  expect open_page("/?crowd=mob&day=-3").is_visible("Busy Saturday, day 8")
+}
+
+test "the report leads to the same day afresh, or to the next" {
+  tab = open_page("/?crowd=quiet&day=3")
+  skip_to_closing(tab)
+  tab.click("Play this day again")
+  expect tab.is_visible("Quiet Tuesday, day 3") and text_of(tab, ".gained .score") == "0.0 L"
+  expect text_of(tab, ".totals") == "0 growers served, 0 bags filled"
+
+  skip_to_closing(tab)
+  tab.click("Next day")
+  expect tab.is_visible("Quiet Tuesday, day 4") and tab.is_visible("Open the press")
+}
