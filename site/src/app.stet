@@ -1,4 +1,5 @@
 // A Day at the Press. The rules are in this folder, the state in session.stet and the views in ui/.
+import ./keys
 import ./session
 import ./ui/console { PressConsole }
 import ./ui/ledger { Ledger }
@@ -11,7 +12,7 @@ import ./ui/timeline { Timeline }
 import ./ui/top_bar { TopBar }
 
 view Page() {
-  <div class="page" class.stopped={not session.is_running}>
+  <div class="page" class.stopped={not session.is_running} on.keydown={keys.press(event)}>
     <TopBar/>
     <main>
       <Scene/>

@@ -18,7 +18,7 @@ pub table Control | label: Str | policy: Policy | hint: Str {
 }
 
 // The clock waits while one of these dialogs is open.
-pub type Prompt = send_home(Grower) | finish | new_day
+pub type Prompt = send_home(Grower) | finish | new_day | help
 
 const first_plan = Plan { crowd: :busy, number: 8 }
 

@@ -2,6 +2,7 @@
 import widgets/dialog
 import ../session
 import ../wording
+import ./help { Help }
 import ./new_day { NewDay }
 
 pub view Prompts() {
@@ -24,6 +25,7 @@ pub view Prompts() {
         "The console will run the rest of the day for you."
       </Question>
       :new_day => <NewDay/>
+      :help => <Help/>
     }
   }
 }

@@ -27,6 +27,9 @@ pub view TopBar() {
       <button class="ghost" on.click={session.open_prompt(:new_day)}>
         <Icon name={icons.sunrise}/>"New day"
       </button>
+      <button class="ghost icon" aria-label="How it works" on.click={session.open_prompt(:help)}>
+        <Icon name={icons.circle_question_mark}/>
+      </button>
     </div>
   </header>
 }

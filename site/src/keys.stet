@@ -1,0 +1,31 @@
+// The keyboard shortcuts. Space and the arrows are left to the buttons and the line.
+import widgets/shortcuts { Command, Listener }
+import ./session { Speed }
+
+pub type Shortcut = toggle_clock | empty | longer | speed(Speed) | help
+
+pub const commands: List<Command<Shortcut>> = [
+  Command { id: :toggle_clock, label: "Start or pause", keys: "p" },
+  Command { id: :empty, label: "Empty now", keys: "e" },
+  Command { id: :longer, label: "2 min longer", keys: "l" },
+  Command { id: :speed(:normal), label: "Normal speed", keys: "1" },
+  Command { id: :speed(:fast), label: "Fast", keys: "2" },
+  Command { id: :speed(:fastest), label: "Fastest", keys: "3" },
+  Command { id: :help, label: "How it works", keys: "?" },
+]
+
+var listener = Listener()
+
+pub fn press(event: KeyEvent) {
+  // A key that's held down would otherwise empty each new load the moment it began.
+  if event.repeat { return }
+
+  shortcut = @listener.press(event, commands) else return
+  match shortcut {
+    :toggle_clock => session.toggle_clock()
+    :empty => session.empty_press()
+    :longer => session.squeeze_longer()
+    :speed(speed) => session.set_speed(speed)
+    :help => session.open_prompt(:help)
+  }
+}

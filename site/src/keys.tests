@@ -1,0 +1,29 @@
+import test_tabs { css, wait }
+import ./page_helpers { open_page, text_of, wait_for_verdict }
+
+with test_tabs
+
+test "a load can be run from the keyboard" {
+  tab = open_page()
+  for key in ["e", "l", "2", "p"] { tab.press(key) }
+  expect text_of(tab, ".top-bar [aria-pressed=true]") == "4×"
+
+  wait_for_verdict(tab, "Keep squeezing")
+  for key in ["p", "l", "l"] { tab.press(key) }
+  expect text_of(tab, ".hint") == "On your word, this load has 4 min to run past the advice."
+  tab.press("e")
+  expect text_of(tab, ".verdict h2") == "Emptying the press"
+}
+
+test "the help holds the clock, and keeps the keys to itself" {
+  tab = open_page()
+  tab.press("p")
+  tab.press("?")
+  tab.press("3")
+  wait(10s)
+  expect tab.count(css("dialog")) == 1 and text_of(tab, ".clock") == "9:00"
+
+  tab.press("escape")
+  wait(2.5s)
+  expect text_of(tab, ".clock") == "9:01"
+}
