@@ -1,4 +1,4 @@
-import test_tabs { css, wait }
+import test_tabs { BrowserTab, becomes_true, css, wait }
 import ./page_helpers { open_page, play_to_first_question, text_of, wait_for_verdict }
 
 with test_tabs
@@ -69,4 +69,27 @@ test "by hand, the advice waits for the owner, for up to twenty minutes" {
   expect tab.is_disabled("2 min longer")
   wait_for_verdict(tab, "Emptying the press")
   expect text_of(tab, ".clock") == "9:23"
+}
+
+test "a lull passes quickly, and the clock slows down again for the next grower" {
+  tab = open_page("/?crowd=quiet&day=3")
+  for button in ["16×", "Start"] { tab.click(button) }
+  wait_for_verdict(tab, "Waiting for a grower")
+  tab.click("1×")
+  expect becomes_true(1m, () => tab.is_visible("The clock runs fast until someone comes."))
+
+  lull_began = minute_of(tab)
+  wait(1s)
+  expect minute_of(tab) - lull_began == 8
+
+  expect becomes_true(1m, () => text_of(tab, ".verdict h2").starts_with("Loading"))
+  arrived = minute_of(tab)
+  wait(4s)
+  expect minute_of(tab) - arrived == 2
+}
+
+fn minute_of(tab: BrowserTab) -> Int {
+  [hours, minutes] = text_of(tab, ".clock").split(':').list().filter_map(part => part.to_int())
+    else panic("no clock")
+  hours * 60 + minutes
 }

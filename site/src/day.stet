@@ -40,9 +40,10 @@ pub fn Day.new(growers: [Grower]) -> Day {
   day
 }
 
-pub fn Day.is_over(self) -> Bool {
-  @now >= closing_time and @stage == :idle and @plant.is_drained()
-}
+pub fn Day.is_over(self) -> Bool { @now >= closing_time and @is_quiet() }
+
+// There's nothing to press, bag or decide until someone arrives.
+pub fn Day.is_quiet(self) -> Bool { @stage == :idle and @plant.is_drained() }
 
 pub fn Day.step(edit self, policy: Policy) {
   if @is_over() { return }

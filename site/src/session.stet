@@ -38,6 +38,9 @@ pub live is_paused = not @is_playing
 pub live is_asking = @control == :ask and @today.is_due(:console)
 pub live is_running = @is_playing and @prompt is none and not @is_asking and not @is_over
 
+// Nobody wants to watch an empty yard, so a lull passes at the top speed.
+live ticks_per_second = (if @today.is_quiet() { Speed.fastest } else { @speed }).ticks_per_second
+
 pub live can_empty = @today.stage == :squeezing
 
 pub live can_extend =
@@ -47,16 +50,16 @@ task run_clock {
   run while @is_running
 
   var last_frame = await Window.next_frame()
-  var ticks_owed = 0.0
+  var seconds_owed = 0.0
   loop {
     now = await Window.next_frame()
-    ticks_owed += min(now - last_frame, longest_frame_ms) / 1000.0 * @speed.ticks_per_second
+    seconds_owed += min(now - last_frame, longest_frame_ms) / 1000.0
     last_frame = now
 
     // One frame may hold several ticks, and a question has to stop the clock between two of them.
-    while ticks_owed >= 1.0 and @is_running {
+    while seconds_owed >= 1.0 / @ticks_per_second and @is_running {
+      seconds_owed -= 1.0 / @ticks_per_second
       @contest.step(@control.policy)
-      ticks_owed -= 1.0
     }
   }
 }

@@ -31,7 +31,14 @@ fn idle_headline(day: Day) -> Headline {
   } else if day.now >= closing_time {
     Headline { title: "Closing up", detail: "The last of the juice is being bagged." }
   } else if day.line.waiting.is_empty() {
-    Headline { title: "Waiting for a grower", detail: "Nobody is in line." }
+    Headline {
+      title: "Waiting for a grower",
+      detail: if day.is_quiet() {
+        "The clock runs fast until someone comes."
+      } else {
+        "Nobody is in line."
+      },
+    }
   } else {
     Headline { title: "Waiting for a tank", detail: "Each tank still has someone else’s juice." }
   }
