@@ -1,5 +1,7 @@
 import test_tabs { BrowserTab, becomes_true, css, wait }
-import ./page_helpers { open_page, play_to_first_question, text_of, wait_for_verdict }
+import ./page_helpers {
+  open_page, play_to_first_question, skip_to_closing, text_of, wait_for_verdict,
+}
 
 with test_tabs
 
@@ -7,6 +9,7 @@ test "the clock runs only between Start and Pause, at the chosen speed" {
   tab = open_page()
   wait(5s)
   expect text_of(tab, ".clock") == "9:00" and tab.is_disabled("Empty now")
+  expect text_of(tab, ".reckoning dd") == "– | – | 0.6 | – | +0.7"
 
   tab.click("Start")
   wait(10.5s)
@@ -92,4 +95,21 @@ fn minute_of(tab: BrowserTab) -> Int {
   [hours, minutes] = text_of(tab, ".clock").split(':').list().filter_map(part => part.to_int())
     else panic("no clock")
   hours * 60 + minutes
+}
+
+test "the page fits a phone, during the day and after it" {
+  tab = open_page()
+  tab.resize(360, 740)
+  play_to_first_question(tab)
+  expect not tab.overflows_horizontally(css("html"))
+  skip_to_closing(tab)
+  expect not tab.overflows_horizontally(css("html"))
+}
+
+test "no jumble of clicks and keys breaks the page" {
+  set_time_limit(120s)
+  tab = open_page()
+  play_to_first_question(tab)
+  tab.run_random_steps(60)
+  expect tab.is_visible("A Day at the Press")
 }

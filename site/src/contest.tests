@@ -20,3 +20,17 @@ test "an owner who never empties the press has the twenty-minute timer's day" (p
   expect timed_days(plan).last()
     == TimedDay { squeeze_minutes: 20, outcome: outcome(contest.owner.day) }
 }
+
+test "the console can be beaten, as the help says, by moving up whoever will leave soonest" {
+  var contest = Contest(Plan { crowd: :busy, number: 8 })
+  while not contest.is_over() {
+    waiting = copy contest.owner.day.line.waiting
+    if waiting.min_by(grower => grower.leaves_at) is some(next) {
+      contest.owner.day.move(next.id, waiting[0].id)
+    }
+
+    contest.step(:console)
+  }
+
+  expect contest.difference().juice > 0 and contest.difference().sent_home < 0
+}

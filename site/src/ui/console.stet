@@ -43,6 +43,10 @@ view Buttons() {
 view Reckoning() {
   live situation = session.today.situation()
   live bar = session.advice.bar
+
+  // The line's part of the bar is a share of the day's pace, which isn't known before any juice
+  // runs.
+  live has_bar = session.today.plant.juice() > 0
   live flow = session.advice.flow.map(rate => tenths(rate)) else "–"
 
   <dl class="reckoning number">
@@ -50,12 +54,17 @@ view Reckoning() {
       <dt>"Flow now"<small>"liters a minute"</small></dt><dd>{@flow}</dd>
     </div>
     <div class="total bar">
-      <dt>"The bar"<small>"what a minute is worth"</small></dt><dd>{tenths(@bar.total())}</dd>
+      <dt>"The bar"<small>"what a minute is worth"</small></dt>
+      <dd>
+        if @has_bar { {tenths(@bar.total())} } else { "–" }
+      </dd>
     </div>
     <div><dt>"A trickle"<small>"the least worth having"</small></dt><dd>{tenths(trickle)}</dd></div>
     <div>
       <dt>"The line"<small>{wording.line_reason(@situation)}</small></dt>
-      <dd>"+{tenths(@bar.line)}"</dd>
+      <dd>
+        if @has_bar { "+{tenths(@bar.line)}" } else { "–" }
+      </dd>
     </div>
     <div>
       <dt>"The pasteurizer"<small>{wording.pasteurizer_reason(@situation)}</small></dt>

@@ -21,3 +21,8 @@ text { fill: var(--muted-foreground); font-size: 12px; }
 .stop { fill: #221c17; stroke: var(--bar); stroke-width: 2.5; }
 .stop-line { stroke: var(--bar); }
 .stop-label { fill: var(--bar); font-weight: 600; }
+
+@media (width < 40rem) {
+  .flow-chart { min-height: 13rem; }
+  text { font-size: 14px; }
+}

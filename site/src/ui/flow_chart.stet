@@ -81,7 +81,7 @@ view Axes(plot: Plot) {
     </text>
   }
   <text class="minute" x={right} y={bottom + 16.0} text-anchor="end">{duration(plot.ticks)}</text>
-  <text x="0" y="11">"L/min"</text>
+  <text x="0" y="12">"L/min"</text>
 }
 
 view Fit(plot: Plot, fitted: Curve, now: Int) {
@@ -107,7 +107,7 @@ view Bar(plot: Plot, stop: Int?) {
 }
 
 view Legend() {
-  <g transform="translate(240 7)">
+  <g transform="translate(230 7)">
     <circle class="key-reading" cx="6" r="2.5"/>
     <text x="14" y="4">"measured"</text>
     <line class="key-fit" x1="88" x2="104"/>

@@ -12,7 +12,7 @@ test "a receipt appears when the last drop is bagged, and its bags and remainder
 
   // Ximena's 34 readings add up to 56.698 L, and the heater sent 1.1 L around in each of 23 ticks.
   expect text_of(tab, ".ledger tbody td")
-    == "1 | Ximena | 1 load of ripe Dabinett | 5 min 40 s | 56.6 L | 11 | 1.6 L | 25.3 L | 72.0 °C"
+    == "Ximena | 1 | 1 load of ripe Dabinett | 5 min 40 s | 56.6 L | 11 | 1.6 L | 25.3 L | 72.0 °C"
 }
 
 test "a grower who went home is listed with the reason, and has no receipt" {

@@ -10,3 +10,7 @@ small { display: block; color: var(--muted-foreground); font-size: 0.78rem; line
 .who { flex: 1; min-width: 0; }
 .dot { display: inline-block; width: 0.6rem; height: 0.6rem; margin-inline-end: 0.35rem; border-radius: 50%; }
 .at-risk .times { color: var(--destructive); font-weight: 600; }
+
+@media (width < 40rem) {
+  .rows { flex: none; height: 17rem; }
+}

@@ -11,6 +11,7 @@ text { fill: var(--muted-foreground); font-size: 12px; }
 .title { fill: var(--foreground); font-weight: 600; }
 
 .timers { fill: none; stroke: var(--input); stroke-width: 1.5; stroke-dasharray: 4 4; }
+.timed text { text-anchor: middle; paint-order: stroke; stroke: var(--paper); stroke-width: 4; }
 .timed circle { fill: var(--input); }
 .theirs circle { fill: none; stroke: var(--success); stroke-width: 3; }
 .ours circle { fill: var(--primary-text); }

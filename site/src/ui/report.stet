@@ -48,7 +48,7 @@ view TradeOff(ours: Outcome, theirs: Outcome, timed: List<TimedDay>) {
     for day in timed {
       <g class="timed" transform={place(@plot, day.outcome)}>
         <circle r="4"/>
-        <text x="9" y="-3">"{day.squeeze_minutes} min"</text>
+        <text y="18">"{day.squeeze_minutes} min"</text>
       </g>
     }
     <g class="theirs" transform={place(@plot, theirs)}>

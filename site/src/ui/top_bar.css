@@ -16,3 +16,15 @@ hgroup p { margin: 0; color: var(--muted-foreground); }
 
 .clock { min-width: 3.6rem; font-size: 1.5rem; font-weight: 700; text-align: end; }
 .play { min-width: 6.5rem; }
+
+/* On a phone the title scrolls away, and the clock's controls stay, in one row. */
+@media (width < 48rem) {
+  .top-bar { top: -2.4rem; }
+  h1 { font-size: 1.35rem; }
+  hgroup p { font-size: 0.8125rem; }
+  .row { --gap: 0.15rem; flex: 1 1 100%; justify-content: space-between; }
+  .row button { padding-inline: 0.45rem; }
+  .clock { min-width: 2.9rem; font-size: 1.15rem; text-align: start; }
+  .play { min-width: 5.6rem; }
+  .words { position: absolute; width: 1px; height: 1px; overflow: hidden; clip-path: inset(50%); }
+}

@@ -22,10 +22,10 @@ pub view TopBar() {
         }
       </div>
       <button class="ghost" disabled={session.is_over} on.click={session.open_prompt(:finish)}>
-        <Icon name={icons.skip_forward}/>"Skip to closing"
+        <Icon name={icons.skip_forward}/><span class="words">"Skip to closing"</span>
       </button>
       <button class="ghost" on.click={session.open_prompt(:new_day)}>
-        <Icon name={icons.sunrise}/>"New day"
+        <Icon name={icons.sunrise}/><span class="words">"New day"</span>
       </button>
       <button class="ghost icon" aria-label="How it works" on.click={session.open_prompt(:help)}>
         <Icon name={icons.circle_question_mark}/>

@@ -8,7 +8,7 @@ text { fill: #3b2c1c; font-size: 11.5px; font-weight: 600; font-variant-numeric:
 .painted { fill: #2f5d4a; stroke: #1f4033; }
 
 .pipe, .stream { fill: none; stroke-linejoin: round; }
-.pipe { stroke: #868c8e; stroke-width: 7; }
+.pipe { stroke: light-dark(#868c8e, #3f4547); stroke-width: 7; }
 .valve { fill: #b23a1e; stroke: #fff6e3; stroke-width: 2; }
 .stream { stroke: #ffc64d; stroke-width: 4; stroke-linecap: round; stroke-dasharray: 7 7; animation: flow 0.5s linear infinite; }
 .hot { stroke: #ffa14d; }

@@ -23,13 +23,10 @@ pub view Trailer(day: Day) {
   for tank in 0..tank_count {
     <Tank x={tank_x(tank)} batch={day.plant.batch_in(tank)}/>
   }
-  <Pasteurizer heater={day.plant.heater}/>
+  <Pasteurizer heater={day.plant.heater} is_off={day.is_over()}/>
   <Bagger plant={day.plant}/>
   <text class="note" x="545" y="243">"Press"</text>
   <text class="note" x="732" y="243">"A tank for each grower"</text>
-  <text class="note heater-state" x="914" y="243">
-    "Pasteurizer: {day.plant.heater.activity().name}"
-  </text>
 }
 
 // This is the middle of the tank.
@@ -149,7 +146,7 @@ fn mercury_y(temperature: Int) -> Int {
   178 - 54 * (temperature - air_temperature) / (working_temperature - air_temperature)
 }
 
-view Pasteurizer(heater: Heater) {
+view Pasteurizer(heater: Heater, is_off: Bool) {
   <g class="pasteurizer" class.too-cool={heater.temperature < safe_temperature}>
     <rect class="steel" x="880" y="72" width="14" height="24"/>
     <rect class="painted" x="868" y="92" width="92" height="104" rx="8"/>
@@ -157,12 +154,15 @@ view Pasteurizer(heater: Heater) {
     <text class="temperature" x="914" y="113">{degrees(heater.temperature)}</text>
     <rect class="window" x="876" y="123" width="58" height="66" rx="4"/>
     <path class="coil" d="M880 156h44a4 4 0 0 0 0-8h-38a4 4 0 0 1 0-8h38a4 4 0 0 0 0-8h-44"/>
-    if heater.activity() != :starved {
+    if heater.activity() != :starved and not is_off {
       for x in [890, 905, 920] { <path class="flame" d="M{x} 186q-10-6 0-22q10 16 0 22z"/> }
     }
     <path class="thermometer" d="M946 126V184"/>
     <path class="mercury" d="M946 184V{mercury_y(heater.temperature) + 2}"/>
     <path class="safe-mark" d="M940 {mercury_y(safe_temperature) + 2}h12"/>
+    <text class="note" x="914" y="243">
+      "Pasteurizer: {if is_off { "off" } else { heater.activity().name }}"
+    </text>
   </g>
 }
 
