@@ -40,6 +40,7 @@ test "the console takes a load through each stage by itself" {
 // The figures for Ximena's load were worked out apart from this program, from her meter readings.
 test "Ask me stops the clock at the advice, at any speed, and shows the reasons" {
   tab = open_page()
+  tab.set_frame_rate(each(7, 10))
   tab.click(each("1×", "16×"))
   play_to_first_question(tab)
   wait(1m)
@@ -112,4 +113,14 @@ test "no jumble of clicks and keys breaks the page" {
   play_to_first_question(tab)
   tab.run_random_steps(60)
   expect tab.is_visible("A Day at the Press")
+}
+
+test "a whole day can be played through on the clock" {
+  set_time_limit(120s)
+  tab = open_page()
+  tab.set_frame_rate(4)
+  for button in ["16×", "Start"] { tab.click(button) }
+  wait(46s)
+  expect text_of(tab, ".report h2") == "You matched the console"
+  expect text_of(tab, ".clock") == "15:00"
 }

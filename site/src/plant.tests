@@ -77,3 +77,17 @@ test "the coolest juice that's recorded is juice that was bagged, and not an idl
   run(edit plant, 2)
   expect plant.batches[1].coolest_bagged == 764
 }
+
+test "the latest squeeze is the last load that has any readings" {
+  var plant = Plant()
+  plant.admit(grower_with(0, [[900], [800, 700], [600]]))
+  expect plant.latest_squeeze() is none
+
+  for ticks in [1, 2] {
+    for _ in 0..ticks { _ = plant.squeeze() }
+    plant.end_load()
+  }
+
+  expect plant.latest_squeeze()
+    == Squeeze { name: "Grower 0", number: 2, of: 3, readings: [800, 700] }
+}

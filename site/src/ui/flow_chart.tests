@@ -13,6 +13,7 @@ test "the chart has the load's readings, its curve and the bar, each at its heig
   // A flow is drawn at 228 − 208 × √(flow / 64). The first reading is 31.7 L a minute, the curve
   // has come down to 2.76, and the bar is 2.8.
   expect tab.attribute(css(".reading:first-of-type"), "cy") == "81.6"
+  expect tab.attribute(css(".reading:first-of-type"), "cx") == "33.7"
   expect (tab.attribute(css(".forecast"), "points") else "").starts_with("279.3,184.8 ")
   expect tab.attribute(css("line.bar"), "y1") == "184.5"
 }

@@ -1,5 +1,5 @@
 import test_tabs { becomes_true, css }
-import ../page_helpers { open_page, play_to_first_question, text_of }
+import ../page_helpers { open_page, play_to_first_question, text_of, wait_for_verdict }
 
 with test_tabs
 
@@ -20,15 +20,24 @@ test "two minutes past the advice show as liters gained, and as overtime on the 
   expect tab.attribute(css(".lane:nth-child(2) .changeover"), "d") == "M0 9h18M52 9h12"
   expect tab.attribute(css(".lane:nth-child(2) .reheating"), "d") == "M19 25h23"
   expect text_of(tab, ".lane:nth-child(1) small") == "3 min 50 s reheating"
+
+  // The overtime is the whole day's, so it stays when the next load goes in.
+  tab.click("Empty now")
+  wait_for_verdict(tab, "Loading Priya’s apples")
+  expect text_of(tab, ".overtime .score") == "4.3 L"
 }
 
 test "a grower who's sent home counts against the owner, and not the console" {
   tab = open_page()
   expect text_of(tab, ".sent-home dd") == "0 | the same as the console alone"
+  play_to_first_question(tab)
   tab.click("Send Nell home")
   tab.click("Send home")
   expect text_of(tab, ".sent-home dd") == "1 | 1 more than the console alone"
   expect text_of(tab, ".score.worse") == "1"
-  expect tab.attribute(css(".lane:nth-child(1) .mark"), "title") == "Nell, 9:00"
+  expect tab.attribute(css(".lane:nth-child(1) .mark"), "title") == "Nell, 9:08"
+
+  // That's tick 52 of the timeline's 2,340.
+  expect (tab.attribute(css(".mark"), "style") else "").contains("2.22%")
   expect tab.count(css(".mark")) == 1
 }

@@ -10,12 +10,17 @@ test "what has been pressed is shown in the tank and the bags" {
   // Of 56.698 L, 11 have been bagged in the ten ticks since the heater reached 72 degrees.
   play_to_first_question(tab)
   expect text_of(tab, ".tank text") == "Ximena | 45.6 L | clean | clean"
+  expect tab.attribute(css(".level"), "height") == "33.6"
+    and tab.attribute(css(".level"), "y") == "51.4"
   expect text_of(tab, ".temperature") == "75.6 °C" and text_of(tab, ".stack") == "Ximena: 2 bags"
   expect tab.count(css(".box")) == 2 and tab.count(css(".jug")) == 0
 
   tab.click("Empty now")
   expect becomes_true(1m, () => tab.count(css(".jug")) == 1)
   expect tab.count(css(".box")) == 11 and tab.texts(css(".tank .name")) == ["Priya"]
+
+  // Priya's juice is piped to the second tank, whose middle is at 732.
+  expect tab.attribute(css(".stream.filling"), "d") == "M590 174H614V64H720V84"
 }
 
 test "juice is drawn going around while the heater is too cool, and never into a bag" {
@@ -23,6 +28,7 @@ test "juice is drawn going around while the heater is too cool, and never into a
   tab.click("Start")
   wait(10s)
   expect tab.is_visible("too cool: going around again") and tab.count(css(".stream.cool")) == 1
+  expect tab.attribute(css(".stream.cool"), "d") == "M956 112H982V44H674V84"
   expect tab.count(css(".box")) == 0 and tab.is_visible("Pasteurizer: reheating")
 
   always(() => tab.count(css(".too-cool")) + tab.count(css(".stream.hot")) < 2, () => wait(10s))
