@@ -1,4 +1,5 @@
 // A Day at the Press. The rules are in this folder, the state in session.stet and the views in ui/.
+import widgets/tooltips { Tooltips }
 import ./keys
 import ./session
 import ./ui/console { PressConsole }
@@ -29,5 +30,6 @@ view Page() {
       <Ledger/>
     </main>
     <Prompts/>
+    <Tooltips/>
   </div>
 }

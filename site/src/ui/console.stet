@@ -26,10 +26,17 @@ pub view PressConsole() {
 
 view Buttons() {
   <div class="row">
-    <button disabled={not session.can_extend} on.click={session.squeeze_longer()}>
+    <button
+      data-tip="Squeeze on past the console’s advice"
+      data-tip-keys="L"
+      disabled={not session.can_extend}
+      on.click={session.squeeze_longer()}
+    >
       "2 min longer"
     </button>
     <button
+      data-tip="End this squeeze"
+      data-tip-keys="E"
       class.urgent={session.can_empty and session.advice.verdict == :empty}
       disabled={not session.can_empty}
       on.click={session.empty_press()}

@@ -72,6 +72,7 @@ view Waiting(grower: Grower, turn: Turn) {
     <button
       class="ghost icon small"
       aria-label="Send {grower.name} home"
+      data-tip="Send home"
       on.click={session.open_prompt(:send_home(grower))}
     >
       <Icon name={icons.x}/>

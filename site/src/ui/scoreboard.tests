@@ -35,7 +35,7 @@ test "a grower who's sent home counts against the owner, and not the console" {
   tab.click("Send home")
   expect text_of(tab, ".sent-home dd") == "1 | 1 more than the console alone"
   expect text_of(tab, ".score.worse") == "1"
-  expect tab.attribute(css(".lane:nth-child(1) .mark"), "title") == "Nell, 9:08"
+  expect tab.attribute(css(".lane:nth-child(1) .mark"), "data-tip") == "Nell, 9:08"
 
   // That's tick 52 of the timeline's 2,340.
   expect (tab.attribute(css(".mark"), "style") else "").contains("2.22%")

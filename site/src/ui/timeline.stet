@@ -63,7 +63,7 @@ view Lane(label: Str, diary: Diary, length: Int) {
         <span
           class="cross mark"
           style.left="{percent(departure.at, length)}%"
-          title="{departure.grower.name}, {time_of_day(departure.at)}"
+          data-tip="{departure.grower.name}, {time_of_day(departure.at)}"
         >
           "✕"
         </span>

@@ -27,7 +27,13 @@ pub view TopBar() {
       <button class="ghost" on.click={session.open_prompt(:new_day)}>
         <Icon name={icons.sunrise}/><span class="words">"New day"</span>
       </button>
-      <button class="ghost icon" aria-label="How it works" on.click={session.open_prompt(:help)}>
+      <button
+        class="ghost icon"
+        aria-label="How it works"
+        data-tip="How it works"
+        data-tip-keys="?"
+        on.click={session.open_prompt(:help)}
+      >
         <Icon name={icons.circle_question_mark}/>
       </button>
     </div>
