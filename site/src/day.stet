@@ -151,17 +151,24 @@ pub proof fn advice_ignores_what_is_unseen(one: Day, other: Day) {
     gauges(batch) == gauges(other.plant.batches[place])
   }
 
-  require one.line.tickets() == other.line.tickets()
+  require one.line.waiting.size == other.line.waiting.size
+  require every place, grower in one.line.waiting {
+    told(grower) == told(other.line.waiting[place])
+  }
+
   claim if one.advice() returns advice {
     if other.advice() returns other_advice { identical(advice, other_advice) }
   }
 
+  prove one.line.tickets() == other.line.tickets()
   prove one.plant.readings() == other.plant.readings()
   prove one.plant.juice() == other.plant.juice()
   prove one.plant.backlog() == other.plant.backlog()
   prove one.own_loads_to_come() == other.own_loads_to_come()
   prove one.turns() == other.turns()
 }
+
+spec fn told(grower: Grower) -> (Int, Int, Int) { (grower.id, grower.loads.size, grower.leaves_at) }
 
 spec fn gauges(batch: Batch) -> (List<List<Milliliters>>, Int, Int, Int, Int) {
   (batch.meter, batch.loads_done, batch.in_tank, batch.bags, batch.remainder)
