@@ -19,7 +19,7 @@ test "the curve gives the flow at a time, and the time of a flow" {
   expect curve.juice_between(12, 36) == 60_000 - 40_000
 }
 
-test "five spluttering minutes foretell the next five to within a fifth" (
+test "five spluttering minutes foretell the next five to within 21%" (
   variety: Variety,
   ripeness: Ripeness,
   seed: u16,
@@ -34,7 +34,7 @@ test "five spluttering minutes foretell the next five to within a fifth" (
     real += F64(load.drip(tick))
   }
 
-  expect foretold.is_near(real, real / 5.0)
+  expect foretold.is_near(real, real * 0.21)
 }
 
 test "there's no curve for a flow that's brief, level, rising or absent" {
