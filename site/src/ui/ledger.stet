@@ -8,15 +8,15 @@ import ../wording
 pub view Ledger() {
   live rows = receipts(session.today.plant)
   live columns = [
-    column("name", "Grower", width: 90),
-    column("number", "No.", width: 64, numeric: true),
-    column("apples", "Apples", width: 220),
-    column("squeezed_ticks", "Squeezed for", width: 120, numeric: true),
-    column("juice", "Yield", width: 90, numeric: true),
-    column("bags", "5 L bags", width: 90, numeric: true),
-    column("remainder", "Remainder", width: 105, numeric: true),
-    column("sent_around", "Went around", width: 120, numeric: true),
-    column("coolest", "Coolest bagged", width: 135, numeric: true),
+    column("name", "Grower"),
+    column("number", "No.", width: 72, numeric: true),
+    column("apples", "Apples", width: 265),
+    column("squeezed_ticks", "Squeezed for", numeric: true),
+    column("juice", "Yield", numeric: true),
+    column("bags", "5 L bags", numeric: true),
+    column("remainder", "Remainder", numeric: true),
+    column("sent_around", "Went around", numeric: true),
+    column("coolest", "Coolest bagged", numeric: true),
   ]
   live table =
     data_table.table(@rows, row => row.name, @columns, default_sort: "-number", is_paged: false)

@@ -39,6 +39,7 @@ test "an address that makes no sense opens the first day" {
 test "the report leads to the same day afresh, or to the next" {
   tab = open_page("/?crowd=quiet&day=3")
   skip_to_closing(tab)
+  expect text_of(tab, ".summary").ends_with("12 growers, and nobody went home without juice.")
   tab.click("Play this day again")
   expect tab.is_visible("Quiet Tuesday, day 3") and text_of(tab, ".gained .score") == "0.0 L"
   expect text_of(tab, ".totals") == "0 growers served, 0 bags filled"

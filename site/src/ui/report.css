@@ -11,11 +11,11 @@ text { fill: var(--muted-foreground); font-size: 12px; }
 .title { fill: var(--foreground); font-weight: 600; }
 
 .timers { fill: none; stroke: var(--input); stroke-width: 1.5; stroke-dasharray: 4 4; }
-.timed text { text-anchor: middle; paint-order: stroke; stroke: var(--paper); stroke-width: 4; }
+.timed text { text-anchor: end; paint-order: stroke; stroke: var(--paper); stroke-width: 4; }
 .timed circle { fill: var(--input); }
 .theirs circle { fill: none; stroke: var(--success); stroke-width: 3; }
 .ours circle { fill: var(--primary-text); }
-:is(.ours, .theirs) text { font-size: 14px; font-weight: 700; text-anchor: middle; paint-order: stroke; stroke: var(--paper); stroke-width: 4; }
+:is(.ours, .theirs) text { font-size: 14px; font-weight: 700; paint-order: stroke; stroke: var(--paper); stroke-width: 4; }
 .theirs text { fill: var(--success); }
 .ours text { fill: var(--primary-text); }
 

@@ -16,11 +16,11 @@ pub view Report() {
       <small class="muted">"Closing time"</small>
       <h2 tabindex="-1" autofocus>{wording.closing_verdict(session.contest.difference())}</h2>
       <p class="summary">
-        "You pressed {liters(@ours.juice)} for {@served.with_noun("grower", "growers")}, and {@ours.sent_home} went home without juice."
+        "You pressed {liters(@ours.juice)} for {@served.with_noun("grower", "growers")}, and {head_count(@ours.sent_home)} went home without juice."
       </p>
       if @timed.max_by(day => day.outcome.juice) is some(best) {
         <p class="best-timer muted">
-          "The gray dots squeeze every load for the same time. The best of them is {best.squeeze_minutes} minutes, with {liters(best.outcome.juice)} and {best.outcome.sent_home} sent home."
+          "The gray dots squeeze every load for the same time. The best of them is {best.squeeze_minutes} minutes, with {liters(best.outcome.juice)} and {head_count(best.outcome.sent_home)} sent home."
         </p>
       }
       <div class="row">
@@ -32,6 +32,10 @@ pub view Report() {
     </div>
     <TradeOff ours={@ours} theirs={@theirs} timed={@timed}/>
   </section>
+}
+
+fn head_count(count: Int) -> Text {
+  if count == 0 { "nobody" } else { "{count}" }
 }
 
 view TradeOff(ours: Outcome, theirs: Outcome, timed: List<TimedDay>) {
@@ -48,20 +52,20 @@ view TradeOff(ours: Outcome, theirs: Outcome, timed: List<TimedDay>) {
     for day in timed {
       <g class="timed" transform={place(@plot, day.outcome)}>
         <circle r="4"/>
-        <text y="18">"{day.squeeze_minutes} min"</text>
+        <text x="-12" y="4">"{day.squeeze_minutes} min"</text>
       </g>
     }
     <g class="theirs" transform={place(@plot, theirs)}>
       <circle r="9"/>
       if ours != theirs {
-        <text y={if theirs.juice > ours.juice { -15 } else { 24 }}>
+        <text x="13" y={if theirs.juice > ours.juice { -6 } else { 16 }}>
           "Console"
         </text>
       }
     </g>
     <g class="ours" transform={place(@plot, ours)}>
       <circle r="6"/>
-      <text y={if theirs.juice > ours.juice { 24 } else { -15 }}>
+      <text x="13" y={if theirs.juice > ours.juice { 16 } else { -6 }}>
         if ours == theirs { "You and the console" } else { "You" }
       </text>
     </g>
