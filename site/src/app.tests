@@ -1,4 +1,7 @@
 import test_tabs { BrowserTab, becomes_true, css, wait }
+import ./day { Day }
+import ./format { time_of_day }
+import ./growers { Plan }
 import ./page_helpers {
   open_page, play_to_first_question, skip_to_closing, text_of, wait_for_verdict,
 }
@@ -49,6 +52,37 @@ test "Ask me stops the clock at the advice, at any speed, and shows the reasons"
   expect text_of(tab, ".verdict p") == "Another 2 min would give about 4.3 L."
   expect text_of(tab, ".reckoning dd") == "2.7 | 2.8 | 0.6 | +2.2 | +0.0"
   expect tab.is_visible("4 loads waiting") and tab.is_visible("fed for 6 min 50 s")
+}
+
+// Each time of day at which the advice turns to emptying, if it's always taken at once.
+fn times_of_advice(plan: Plan) -> List<Text> {
+  var day = Day(plan.growers()), times = List<Text>()
+  while not day.is_over() {
+    if day.stage == :squeezing and day.advice().verdict == :empty {
+      times.push(time_of_day(day.now))
+      day.empty()
+    }
+
+    day.step(:nothing)
+  }
+
+  times
+}
+
+// This day begins with a three-load lot of soft McIntosh, the slowest apples that there are.
+test "Ask me stops at the advice for every load of a day" {
+  set_time_limit(120s)
+  tab = open_page("/?crowd=quiet&day=277")
+  tab.set_frame_rate(4)
+  for button in ["Ask me", "16×", "Start"] { tab.click(button) }
+  for time in times_of_advice(Plan { crowd: :quiet, number: 277 }) {
+    expect becomes_true(1m, () => tab.count(css(".asking")) == 1)
+    expect text_of(tab, ".clock") == time
+    tab.click("Empty now")
+  }
+
+  expect becomes_true(1m, () => text_of(tab, ".report h2") == "You matched the console")
+  expect tab.is_visible("3 loads of soft McIntosh")
 }
 
 test "either answer to the question starts the clock again" {

@@ -13,6 +13,15 @@ pub fn Contest.new(plan: Plan) -> Contest {
 
 // The policy is for the owner's day. Whichever day ends first waits for the other.
 pub fn Contest.step(edit self, policy: Policy) {
+  // In both days, a squeeze ends just when it's due.
+  claim if old @owner.day.stage == :squeezing {
+    (@owner.day.stage != :squeezing) == old @owner.day.is_due(policy)
+  }
+
+  claim if old @console.day.stage == :squeezing {
+    (@console.day.stage != :squeezing) == old @console.day.is_due(:console)
+  }
+
   @owner.step(policy)
   @console.step(:console)
 }

@@ -33,8 +33,11 @@ pub type Day {
   allowance: Int = 0,
 }
   claim if @stage is :loading(_) | :squeezing { @plant.has_apples() }
+  claim if @stage is :loading(left) { left <= loading_time }
 
 pub fn Day.new(growers: [Grower]) -> Day {
+  claim result.allowance == 0 and result.overtime.ticks == 0 and result.working_ticks == 0
+
   var day = Day { line: Line(growers) }
   day.call_growers()
   day
@@ -46,6 +49,26 @@ pub fn Day.is_over(self) -> Bool { @now >= closing_time and @is_quiet() }
 pub fn Day.is_quiet(self) -> Bool { @stage == :idle and @plant.is_drained() }
 
 pub fn Day.step(edit self, policy: Policy) {
+  // A squeeze ends just when it's due, and otherwise the meter takes one more reading.
+  claim if old @stage == :squeezing {
+    if old @is_due(policy) {
+      @stage is :emptying(_)
+    } else {
+      @stage == :squeezing and @plant.readings().size == old @plant.readings().size + 1
+    }
+  }
+
+  // The counts that the console decides by follow the press and the advice, and nothing else.
+  claim @working_ticks == old @working_ticks + (if old @stage == :idle { 0 } else { 1 })
+  claim if @stage == :loading(loading_time) {
+    @allowance == 0 and @overtime.ticks == 0
+  } else {
+    is_overtime =
+      old @stage == :squeezing and @stage == :squeezing and old @advice().verdict == :empty
+    @allowance == old @allowance
+      and @overtime.ticks == old @overtime.ticks + (if is_overtime { 1 } else { 0 })
+  }
+
   if @is_over() { return }
   if @is_due(policy) { @empty() }
 
@@ -100,6 +123,14 @@ fn Day.call_growers(edit self) {
 
 // Whether the next step will begin by emptying the press.
 pub fn Day.is_due(self, policy: Policy) -> Bool {
+  // The console follows its own advice, once any time that the owner asked for is up.
+  claim if policy == :console and @stage == :squeezing and @plant.readings().size < minutes(20) {
+    result == (@advice().verdict == :empty and @overtime.ticks >= @allowance)
+  }
+
+  claim if @stage != :squeezing { not result }
+  claim if @stage == :squeezing and @plant.readings().size >= minutes(20) { result }
+
   if @stage != :squeezing { return false }
   if @plant.readings().size >= longest_squeeze { return true }
 
@@ -122,6 +153,9 @@ pub fn Day.empty(edit self) {
 
 // Has the console leave this load in the press for longer than it would have.
 pub fn Day.extend(edit self) {
+  claim if @stage == :squeezing { @overtime_left() == old @overtime_left() + minutes(2) }
+  claim identical(self, Day { ..old self, allowance: @allowance })
+
   if @stage != :squeezing { return }
   @allowance = max(@allowance, @overtime.ticks) + extension
 }
@@ -144,18 +178,7 @@ pub fn Day.advice(self) -> Advice {
 // Two days that look alike from the console get the same advice, whatever apples are in the press
 // or the line, and whoever is still to come.
 pub proof fn advice_ignores_what_is_unseen(one: Day, other: Day) {
-  require (one.now, one.stage, one.working_ticks) == (other.now, other.stage, other.working_ticks)
-  require one.plant.heater == other.plant.heater and one.plant.served == other.plant.served
-  require one.plant.batches.size == other.plant.batches.size
-  require every place, batch in one.plant.batches {
-    gauges(batch) == gauges(other.plant.batches[place])
-  }
-
-  require one.line.waiting.size == other.line.waiting.size
-  require every place, grower in one.line.waiting {
-    told(grower) == told(other.line.waiting[place])
-  }
-
+  require look_alike(one, other)
   claim if one.advice() returns advice {
     if other.advice() returns other_advice { identical(advice, other_advice) }
   }
@@ -166,6 +189,29 @@ pub proof fn advice_ignores_what_is_unseen(one: Day, other: Day) {
   prove one.plant.backlog() == other.plant.backlog()
   prove one.own_loads_to_come() == other.own_loads_to_come()
   prove one.turns() == other.turns()
+}
+
+// The same goes for the decision that empties the press, or stops the clock to ask.
+pub proof fn emptying_ignores_what_is_unseen(one: Day, other: Day, policy: Policy) {
+  require look_alike(one, other)
+  require (one.allowance, one.overtime.ticks) == (other.allowance, other.overtime.ticks)
+  claim if one.is_due(policy) returns is_due {
+    if other.is_due(policy) returns is_other_due { is_due == is_other_due }
+  }
+
+  advice_ignores_what_is_unseen(one, other)
+  prove one.plant.readings() == other.plant.readings()
+}
+
+spec fn look_alike(one: Day, other: Day) -> Bool {
+  (one.now, one.stage, one.working_ticks) == (other.now, other.stage, other.working_ticks)
+    and (one.plant.heater, one.plant.served) == (other.plant.heater, other.plant.served)
+    and one.plant.batches.size == other.plant.batches.size
+    and every place, batch in one.plant.batches {
+      gauges(batch) == gauges(other.plant.batches[place])
+    }
+    and one.line.waiting.size == other.line.waiting.size
+    and every place, grower in one.line.waiting { told(grower) == told(other.line.waiting[place]) }
 }
 
 spec fn told(grower: Grower) -> (Int, Int, Int) { (grower.id, grower.loads.size, grower.leaves_at) }

@@ -1,3 +1,4 @@
+import ./apples { Ripeness, Variety }
 import ./growers { Crowd, Plan }
 import ./helpers { grower_with }
 
@@ -53,6 +54,34 @@ test "the advice is the same whatever a load has left, and whoever is still to c
     one.step(:nothing)
     other.step(:nothing)
   }
+}
+
+// Everything that the console measured and decided, and who went home when.
+fn log_of(day: Day) -> (List<List<List<Milliliters>>>, List<(Int, Int)>, Int) {
+  departures = day.line.sent_home.map(departure => (departure.grower.id, Int(departure.at)))
+  (day.plant.batches.map(batch => batch.meter), departures, day.now)
+}
+
+test "a whole day goes the same way whatever the apples are called" (plan: Plan) {
+  growers = plan.growers()
+  expected = log_of(finished(Day(growers), :console))
+  for variety in Variety.all {
+    for ripeness in Ripeness.all {
+      relabeled = growers.map(grower => Grower { ..grower, name: "Anon", variety, ripeness })
+      expect log_of(finished(Day(relabeled), :console)) == expected
+    }
+  }
+}
+
+test "a whole day goes the same way whatever was left in the pomace" (plan: Plan, rest: List<u16>) {
+  var growers = plan.growers()
+  day = finished(Day(growers), :console)
+  for batch in day.plant.batches {
+    growers[batch.grower.id].loads =
+      batch.meter.map(readings => Load(readings + rest.map(drip => Int(drip))))
+  }
+
+  expect log_of(finished(Day(growers), :console)) == log_of(day)
 }
 
 test "each extension adds two minutes past the advice, and its juice is counted" {

@@ -13,6 +13,8 @@ pub data Diary { day: Day, press: List<Span<PressWork>> = [], heater: List<Span<
 pub fn Diary.new(growers: [Grower]) -> Diary { Diary { day: Day(growers) } }
 
 pub fn Diary.step(edit self, policy: Policy) {
+  claim if old @day.stage == :squeezing { (@day.stage != :squeezing) == old @day.is_due(policy) }
+
   if @day.is_over() { return }
 
   // A load that's due is emptied first, so that its stage says how this tick will be spent.
