@@ -29,6 +29,9 @@ pub fn Contest.step(edit self, policy: Policy) {
 pub fn Contest.is_over(self) -> Bool { @owner.day.is_over() and @console.day.is_over() }
 
 pub fn Contest.finish(edit self) {
+  // Neither day is cut short, whichever runs later.
+  claim @owner.day.is_over() and @console.day.is_over()
+
   while not @is_over() { @step(:console) }
 }
 

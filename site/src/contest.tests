@@ -14,6 +14,22 @@ test "sending someone home on a quiet day loses juice, and doesn't touch the con
   expect contest.difference().juice < -40_000 and contest.difference().sent_home == 1
 }
 
+test "finishing runs both days to their own ends, whichever is later" {
+  (id, is_owner_later) = each((1, true), (2, false))
+  var contest = Contest(Plan { crowd: :festival, number: 82 })
+  contest.owner.day.send_home(id)
+  var owner = copy contest.owner.day, console = copy contest.console.day
+  while not owner.is_over() { owner.step(:console) }
+  while not console.is_over() { console.step(:console) }
+  expect owner.now != console.now and (owner.now > console.now) == is_owner_later
+
+  var on_the_clock = copy contest
+  while not on_the_clock.is_over() { on_the_clock.step(:console) }
+  contest.finish()
+  expect contest.owner.day == owner and contest.console.day == console
+  expect on_the_clock == contest
+}
+
 test "an owner who never empties the press has the twenty-minute timer's day" (plan: Plan) {
   var contest = Contest(plan)
   while not contest.is_over() { contest.step(:nothing) }

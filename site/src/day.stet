@@ -43,7 +43,18 @@ pub fn Day.new(growers: [Grower]) -> Day {
   day
 }
 
-pub fn Day.is_over(self) -> Bool { @now >= closing_time and @is_quiet() }
+pub fn Day.is_over(self) -> Bool {
+  // A day never ends before 15:00, or with apples to press, juice in a tank or a receipt owed.
+  claim if result {
+    @now >= minutes(6 * 60)
+      and @plant.served == @plant.batches.size
+      and every batch in @plant.batches {
+        batch.loads_done == batch.grower.loads.size and batch.in_tank == 0
+      }
+  }
+
+  @now >= closing_time and @is_quiet()
+}
 
 // There's nothing to press, bag or decide until someone arrives.
 pub fn Day.is_quiet(self) -> Bool { @stage == :idle and @plant.is_drained() }

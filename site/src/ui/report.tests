@@ -34,6 +34,17 @@ test "the chart puts each way of running the day at its liters and its growers s
   expect tab.attribute(css(".timed", text: "5 min"), "transform") == "translate(227 81)"
 }
 
+// The console's own day ends at 15:18, with the owner's last grower still being served.
+test "Skip to closing finishes an owner's day that runs later than the console's" {
+  tab = open_page("/?crowd=festival&day=3")
+  tab.click("Send Tomas home")
+  tab.click("Send home")
+  skip_to_closing(tab)
+  expect text_of(tab, ".clock") == "15:23"
+  expect text_of(tab, ".tank text") == "clean | clean | clean"
+  expect text_of(tab, ".totals").starts_with("{26 - tab.count(css(".gone .badge"))} growers served")
+}
+
 fn column_of(tab: BrowserTab, place: Int) -> List<F64> {
   tab.texts(css(".ledger tbody td:nth-child({place})"))
     .map(text => text.replace(" L", "").to_float() else panic("not a number"))
