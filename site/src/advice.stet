@@ -41,6 +41,15 @@ pub fn Situation.bar(self) -> Bar {
   // However long the line is, it can't ask more of a minute than the press has been making.
   claim result.line <= @pace
 
+  // The pasteurizer only has a say when it would run dry, and asks for at most 0.7 L a minute.
+  claim result.pasteurizer <= (if @backlog < minutes(5) { 700 } else { 0 })
+
+  // Every load and every grower at risk counts, until the line asks for the whole pace.
+  claim if @loads_waiting > 0 and not @is_next_blocked {
+    percent = min(12 * @loads_waiting + 25 * @growers_at_risk, 100)
+    result.line == max(@pace - 600, 0) * percent / 100 / 100 * 100
+  }
+
   if @loads_waiting == 0 or @is_next_blocked { return Bar {} }
 
   urgency = @loads_waiting * percent_per_load + @growers_at_risk * percent_per_grower_at_risk
@@ -67,6 +76,7 @@ pub data Advice { verdict: Verdict, bar: Bar, curve: Curve?, flow: Milliliters? 
 
 pub fn advise(readings: [Milliliters], situation: Situation) -> Advice {
   claim if readings.size < 6 { result.verdict == :measuring }
+  claim result.bar == situation.bar()
   claim (result.verdict == :empty) == (result.flow is some(flow) and flow < result.bar.total())
 
   bar = situation.bar()

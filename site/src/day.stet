@@ -232,6 +232,13 @@ spec fn gauges(batch: Batch) -> (List<List<Milliliters>>, Int, Int, Int, Int) {
 }
 
 pub fn Day.situation(self) -> Situation {
+  // The whole line is counted, however long it is.
+  claim result.loads_waiting
+    == @own_loads_to_come() + @line.waiting.sum(grower => grower.loads.size)
+  claim result.growers_at_risk == @turns().count(turn => turn.is_too_late)
+  claim result.backlog == @plant.backlog()
+  claim result.pace == @plant.juice() * 6 / (@working_ticks + minutes(2))
+
   Situation {
     pace: @plant.juice() * ticks_per_minute / (@working_ticks + emptying_time),
     loads_waiting: @own_loads_to_come() + @line.tickets().sum(ticket => ticket.loads),
@@ -249,6 +256,13 @@ pub fn Day.own_loads_to_come(self) -> Int {
 
 // When each waiting grower's turn should come, if every load takes the usual time.
 pub fn Day.turns(self) -> List<Turn> {
+  // Everyone in line has a turn, and is at risk just if it's no earlier than their own deadline.
+  claim result.size == @line.waiting.size
+  claim every place, grower in @line.waiting {
+    result[place].id == grower.id
+      and result[place].is_too_late == (result[place].at >= grower.leaves_at)
+  }
+
   this_load = match @stage {
     :idle => 0
     :loading(left) => usual_load_time - loading_time + left

@@ -34,6 +34,28 @@ test "a load takes three minutes to fill and two to empty, and then the next beg
   expect day.plant.batches.map(batch => batch.juice()) == [120_000, 0]
 }
 
+test "the next turn holds while a load takes the usual time, and slips if it runs on" {
+  var day = Day([grower_with(0, [usual]), grower_with(1, [usual])])
+  var turns = List<Int>()
+  for ticks in [0, 10, 20, 24, 1, 23, 5] {
+    run(edit day, ticks, :timer(60))
+    turns.push(day.turns()[0].at)
+  }
+
+  // From tick 54, there's only the emptying to allow for. That begins at 78, and ends at 90.
+  expect turns == [66, 66, 66, 66, 67, 90, 90]
+}
+
+test "each grower who may leave counts, however long the line" {
+  // The pace is 6,315, as above, so the line's shares are of 5,715: 37%, 74%, and then all of it.
+  (count, share) = each((1, 2100), (2, 4200), (3, 5700), (25, 5700))
+  hurried = List.filled_by(count, index => grower_with(index + 1, [usual], leaves_at: 66))
+  var day = Day([grower_with(0, [usual])] + hurried)
+  run(edit day, 18 + 27, :nothing)
+  expect (day.situation().loads_waiting, day.situation().growers_at_risk) == (count, count)
+  expect day.advice().bar.line == share
+}
+
 type Seen = Int where 0 <= it < 60
 
 test "the advice is the same whatever a load has left, and whoever is still to come" (
@@ -117,6 +139,19 @@ test "the press stands idle while every tank is taken" {
   run(edit day, 3 * 31, :timer(1))
   expect day.stage == :idle and day.line.waiting.size == 1 and day.situation().is_next_blocked
   expect finished(day, :timer(1)).plant.batches.map(batch => batch.bags) == [40, 40, 40, 40]
+}
+
+test "the next load is only blocked if it's another grower's, and no tank is free" {
+  flood: List<Milliliters> = [200_000]
+  var day =
+    Day(List.filled_by(4, id => grower_with(id, if id == 2 { [flood, flood] } else { [flood] })))
+  var blocked = List<Bool>()
+  for _ in 0..4 {
+    blocked.push(day.situation().is_next_blocked)
+    run(edit day, 31, :timer(1))
+  }
+
+  expect blocked == [false, false, false, true]
 }
 
 test "a grower who started before closing is finished, and the next is sent home" {

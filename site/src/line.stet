@@ -84,6 +84,17 @@ pub fn Line.tickets(self) -> List<Ticket> {
 
 // Someone whose turn would come too late will have gone by then, so they hold nobody up.
 pub fn turns(tickets: [Ticket], press_free_at: Ticks) -> List<Turn> {
+  claim result.size == tickets.size
+  claim every place, turn in result {
+    turn.id == tickets[place].id and turn.is_too_late == (turn.at >= tickets[place].leaves_at)
+  }
+
+  claim if result.first() is some(first) { first.at == press_free_at }
+  claim every place in 1..result.size {
+    (ahead, loads) = (result[place - 1], tickets[place - 1].loads)
+    result[place].at == ahead.at + (if ahead.is_too_late { 0 } else { loads * minutes(11) })
+  }
+
   var found = List<Turn>(), at = press_free_at
   for ticket in tickets {
     is_too_late = at >= ticket.leaves_at
