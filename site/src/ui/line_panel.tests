@@ -1,5 +1,5 @@
 import test_tabs { becomes_true, css, wait }
-import ../page_helpers { open_page, text_of, wait_for_verdict }
+import ../page_helpers { open_page, play_to_first_question, text_of, wait_for_verdict }
 
 with test_tabs
 
@@ -11,6 +11,29 @@ test "the line shows each grower's apples, likely turn and deadline" {
     "1 load of ripe Granny Smith", "Turn about 9:11, leaves at 10:30",
     "3 loads of ripe Dabinett", "Turn about 9:22, leaves at 10:20",
   ]
+}
+
+// The press should be free at 9:33, and each load takes 11 minutes. So the last three turns would
+// come at 10:17, which is none of their deadlines.
+test "in a long line, each grower who's at risk shows their own deadline, and the console counts them" {
+  tab = open_page("/?crowd=festival&day=1842")
+  play_to_first_question(tab)
+  expect text_of(tab, ".waiting strong") == "Sven | Ada | Greta | Ines | Cleo"
+  expect tab.texts(css(".times")) == [
+    "Turn about 9:33, leaves at 10:17", "Turn about 10:06, leaves at 10:12",
+    "Likely to give up at 10:10", "Likely to give up at 9:45", "Likely to give up at 9:52",
+  ]
+  expect text_of(tab, ".at-risk strong") == "Greta | Ines | Cleo"
+  expect tab.is_visible("11 loads waiting, 3 may leave")
+
+  // Without Sven's three loads, Greta is in time. The last two turns would come at 10:06.
+  tab.click("Send Sven home")
+  tab.click("Send home")
+  expect tab.texts(css(".times")) == [
+    "Turn about 9:33, leaves at 10:12", "Turn about 9:44, leaves at 10:10",
+    "Likely to give up at 9:45", "Likely to give up at 9:52",
+  ]
+  expect tab.is_visible("8 loads waiting, 2 may leave")
 }
 
 test "a grower who's dragged to the front is pressed next" {
