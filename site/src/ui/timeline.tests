@@ -1,0 +1,35 @@
+import test_tabs { BrowserTab, css }
+import ../page_helpers { open_page, skip_to_closing, text_of }
+
+with test_tabs
+
+// The tick at which the last stroke of a lane's bagging ends. Each is written as "M2447 25h5".
+fn end_of_bagging(tab: BrowserTab, lane: Int) -> Int {
+  path = tab.attribute(css(".lane:nth-child({lane}) .bagging"), "d") else panic("no bagging")
+  (_, some(stroke)) = path.cut_last('M') else panic("no stroke")
+  stroke.split_text(" 25h").list().sum(part => part.to_int() else panic("not a number"))
+}
+
+fn view_boxes(tab: BrowserTab) -> List<Text?> {
+  [1, 2].map(lane => tab.attribute(css(".lane:nth-child({lane}) svg"), "viewBox"))
+}
+
+// With the console alone, this day's last drop is bagged at tick 2,452, which is 15:48.
+test "the timeline grows past 15:30, to the end of whichever day runs later" {
+  (name, owner_ends, length, three_o_clock, priya) =
+    each(("Nell", 2455, 2455, "87.98%", "85.25%"), ("Femi", 2221, 2452, "88.09%", "85.36%"))
+  tab = open_page("/?crowd=festival&day=82")
+  expect view_boxes(tab).all(box => box == "0 0 2340 30")
+
+  tab.click("Send {name} home")
+  tab.click("Send home")
+  skip_to_closing(tab)
+  expect (end_of_bagging(tab, 1), end_of_bagging(tab, 2)) == (owner_ends, 2452)
+  expect view_boxes(tab).all(box => box == "0 0 {length} 30")
+
+  // The hours keep to the same scale, and so does the mark for Priya, who gives up at tick 2,093.
+  expect text_of(tab, ".hours span") == "9:00 | 10:00 | 11:00 | 12:00 | 13:00 | 14:00 | 15:00"
+  expect tab.attribute(css(".hours span:last-child"), "style") == "left: {three_o_clock};"
+  expect tab.attribute(css(".lane:nth-child(1) [data-tip='Priya, 14:48']"), "style")
+    == "left: {priya};"
+}
