@@ -1,6 +1,9 @@
 // A Day at the Press. The rules are in this folder, the state in session.stet and the views in ui/.
 import widgets/tooltips { Tooltips }
+import ./apples { Load }
+import ./batch { Batch }
 import ./keys
+import ./plant { Plant }
 import ./session
 import ./ui/console { PressConsole }
 import ./ui/ledger { Ledger }
@@ -11,6 +14,10 @@ import ./ui/scene { Scene }
 import ./ui/scoreboard { Scoreboard }
 import ./ui/timeline { Timeline }
 import ./ui/top_bar { TopBar }
+
+// The pasteurizer is the only way to a bag, and the press is the only thing that sees into a load.
+claim never uses Batch.pass_heater except [Plant.pasteurize]
+claim never uses Load.drip except [Batch.squeeze]
 
 view Page() {
   <div class="page" class.stopped={not session.is_running} on.keydown={keys.press(event)}>

@@ -46,7 +46,11 @@ pub fn Batch.juice(self) -> Int {
   @in_tank + @bagged()
 }
 
-pub fn Batch.bagged(self) -> Int { @bags * bag_size + @remainder }
+pub fn Batch.bagged(self) -> Int {
+  claim result == @bags * 5000 + @remainder
+
+  @bags * bag_size + @remainder
+}
 
 pub fn Batch.loads_left(self) -> Int { @meter.size - @loads_done }
 

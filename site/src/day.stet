@@ -3,7 +3,7 @@ import ./advice { Advice, Situation, advise, changeover, emptying_time, loading_
 import ./apples { Load, longest_squeeze }
 import ./batch { Batch }
 import ./growers { Grower, closing_time }
-import ./line { Line, Turn, usual_load_time }
+import ./line { Line, Turn, appearances, is_deserted, usual_load_time }
 import ./plant { Plant }
 import ./units { Milliliters, Ticks, minutes, ticks_per_minute }
 
@@ -16,7 +16,7 @@ pub type Policy = console | timer(Ticks) | nothing
 pub const extension = minutes(2)
 
 // Squeezing that went on while the console was saying to stop.
-pub data Overtime { ticks: Int = 0, juice: Int = 0 }
+pub data Overtime { ticks: Ticks = 0, juice: Int = 0 }
 
 pub type Day {
   pub readonly now: Ticks = 0,
@@ -31,14 +31,30 @@ pub type Day {
 
   // How many ticks of overtime the owner has asked for on this load.
   allowance: Int = 0,
+
+  // The id of everyone who comes today, which only the claims use.
+  invited: List<Int>,
 }
+  // No grower is lost or repeated. Each is still to come, in line, gone home, or has a batch.
+  claim every id: Int {
+    appearances(@line, id) + @plant.batches.count(batch => batch.grower.id == id)
+      == @invited.count(other => other == id)
+  }
+
+  // Nobody waits past their deadline, and from 15:00 there's nobody left to start.
+  claim every grower in @line.waiting { @now < grower.leaves_at }
+  claim if @now >= minutes(6 * 60) { is_deserted(@line) }
+
   claim if @stage is :loading(_) | :squeezing { @plant.has_apples() }
   claim if @stage is :loading(left) { left <= loading_time }
 
 pub fn Day.new(growers: [Grower]) -> Day {
   claim result.allowance == 0 and result.overtime.ticks == 0 and result.working_ticks == 0
+  claim result.invited == growers.map(grower => grower.id)
 
-  var day = Day { line: Line(growers) }
+  var early_line = Line(growers)
+  early_line.catch_up(0)
+  var day = Day { line: early_line, invited: growers.map(grower => grower.id) }
   day.call_growers()
   day
 }
@@ -51,6 +67,15 @@ pub fn Day.is_over(self) -> Bool {
       and every batch in @plant.batches {
         batch.loads_done == batch.grower.loads.size and batch.in_tank == 0
       }
+  }
+
+  // By then, each grower has either been served or gone home, and just once.
+  claim if result {
+    every id: Int {
+      @plant.batches.count(batch => batch.grower.id == id)
+          + @line.sent_home.count(departure => departure.grower.id == id)
+        == @invited.count(other => other == id)
+    }
   }
 
   @now >= closing_time and @is_quiet()
@@ -80,12 +105,21 @@ pub fn Day.step(edit self, policy: Policy) {
       and @overtime.ticks == old @overtime.ticks + (if is_overtime { 1 } else { 0 })
   }
 
+  // No bag gains any juice in a tick that leaves the heater under 72 °C.
+  claim if @plant.heater.temperature < 720 {
+    every place, batch in old @plant.batches { @plant.batches[place].bagged() == batch.bagged() }
+  }
+
+  // Nobody is started at 15:00 or later.
+  claim if @now >= minutes(6 * 60) { @plant.batches.size == old @plant.batches.size }
+
   if @is_over() { return }
   if @is_due(policy) { @empty() }
 
   @work_press()
   @plant.pasteurize()
   @now += 1
+  @line.catch_up(@now)
   @call_growers()
 }
 
@@ -118,7 +152,6 @@ fn Overtime.add(edit self, juice: Int) {
 
 // A grower's loads are pressed one after another, and the next grower needs a tank of their own.
 fn Day.call_growers(edit self) {
-  @line.catch_up(@now)
   if @stage != :idle { return }
 
   if not @plant.has_apples() and @plant.has_free_tank() and @line.call_next() is some(grower) {

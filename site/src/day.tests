@@ -154,6 +154,13 @@ test "the next load is only blocked if it's another grower's, and no tank is fre
   expect blocked == [false, false, false, true]
 }
 
+test "a grower whose turn comes on their deadline has gone, and a tick sooner is served" {
+  (leaves_at, served) = each((57, 1), (58, 2))
+  morning = Day([grower_with(0, [usual]), grower_with(1, [usual], leaves_at: leaves_at)])
+  day = finished(morning, :timer(27))
+  expect (day.plant.served, day.line.sent_home.size) == (served, 2 - served)
+}
+
 test "a grower who started before closing is finished, and the next is sent home" {
   late = closing_time - 1
   day = finished(

@@ -35,7 +35,7 @@ pub data Grower {
 
   // A grower whose turn hasn't come by then goes home with their apples.
   leaves_at: Ticks,
-} where loads.size >= 1
+} where loads.size >= 1 and arrives_at < leaves_at <= closing_time
 
 pub fn Plan.next(self) -> Plan {
   Plan { crowd: @crowd, number: DayNumber.of(@number + 1) else 1 }

@@ -20,19 +20,27 @@ pub type Line {
   pub readonly waiting: List<Grower> = [],
   pub readonly sent_home: List<Departure> = [],
 }
+  // Only the owner can send a grower home before their deadline.
+  claim every departure in @sent_home {
+    departure.reason == :owner or departure.at >= departure.grower.leaves_at
+  }
 
 pub fn Line.new(growers: [Grower]) -> Line { Line { expected: growers } }
 
 // How many times this grower appears in the line's lists.
-spec fn appearances(line: Line, id: Int) -> Int {
+pub spec fn appearances(line: Line, id: Int) -> Int {
   line.expected.count(grower => grower.id == id)
     + line.waiting.count(grower => grower.id == id)
     + line.sent_home.count(departure => departure.grower.id == id)
 }
 
+pub spec fn is_deserted(line: Line) -> Bool { line.expected.is_empty() and line.waiting.is_empty() }
+
 // Lets in those who have arrived by now, and sends home those who can't wait any longer.
 pub fn Line.catch_up(edit self, now: Ticks) {
   claim every id: Int { appearances(self, id) == appearances(old self, id) }
+  claim every grower in @waiting { now < grower.leaves_at }
+  claim if now >= closing_time { is_deserted(self) }
 
   while @expected.first() is some(next) and next.arrives_at <= now {
     @waiting.push(@expected.remove(0))

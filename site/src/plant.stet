@@ -44,6 +44,11 @@ pub fn Plant.is_drained(self) -> Bool { @served == @batches.size }
 pub fn Plant.in_progress(self) -> [Batch] { @batches[@served..] }
 
 pub fn Plant.batch_in(self, tank: Int) -> Batch? {
+  // Whoever has juice in a tank, or more to come, is the one whose name is on it.
+  claim every batch in @batches {
+    if batch.tank == tank and not batch.is_finished() { identical(result, some(batch)) }
+  }
+
   @in_progress().first_where(batch => batch.tank == tank)
 }
 
@@ -100,6 +105,25 @@ pub fn Plant.pasteurize(edit self) {
   claim if @heater.temperature < 720 {
     every place, batch in old @batches {
       @batches[place].in_tank == batch.in_tank and @batches[place].bagged() == batch.bagged()
+    }
+  }
+
+  // Only the oldest tank is drawn from, and at 72 °C whatever the pump passes is bagged.
+  claim @batches.size == old @batches.size
+  claim every place, batch in old @batches {
+    place == old @served or identical(@batches[place], batch)
+  }
+
+  claim if not old @is_drained() and @heater.activity() == :bagging {
+    batch = old @batches[@served]
+    @batches[old @served].bagged() == batch.bagged() + min(batch.in_tank, 1100)
+  }
+
+  // A receipt's coolest temperature is never warmer than juice that went into its bags.
+  claim every place, batch in old @batches {
+    if @batches[place].bagged() > batch.bagged() {
+      @batches[place].coolest_bagged
+        == min(@heater.temperature, batch.coolest_bagged else @heater.temperature)
     }
   }
 
