@@ -1,5 +1,5 @@
 // The owner's day, beside the same day as it would go with the console left alone.
-import ./day { Day, Policy }
+import ./day { Day, Policy, work_left }
 import ./diary { Diary }
 import ./growers { Plan }
 import ./units { minutes, whole_tenths }
@@ -31,8 +31,17 @@ pub fn Contest.is_over(self) -> Bool { @owner.day.is_over() and @console.day.is_
 pub fn Contest.finish(edit self) {
   // Neither day is cut short, whichever runs later.
   claim @owner.day.is_over() and @console.day.is_over()
+  claim terminates
 
-  while not @is_over() { @step(:console) }
+  while not @is_over() {
+    decreases (
+      work_left(@owner.day).0 + work_left(@console.day).0,
+      work_left(@owner.day).1 + work_left(@console.day).1,
+      work_left(@owner.day).2 + work_left(@console.day).2,
+    )
+
+    @step(:console)
+  }
 }
 
 pub data Outcome { juice: Int, sent_home: Int }

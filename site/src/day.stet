@@ -4,7 +4,7 @@ import ./apples { Load, longest_squeeze }
 import ./batch { Batch }
 import ./growers { Grower, closing_time }
 import ./line { Line, Turn, appearances, is_deserted, usual_load_time }
-import ./plant { Plant }
+import ./plant { Plant, bagging_left }
 import ./units { Milliliters, Ticks, minutes, ticks_per_minute }
 
 // What the press is doing. Loading and emptying have the ticks that are left.
@@ -46,7 +46,8 @@ pub type Day {
   claim if @now >= minutes(6 * 60) { is_deserted(@line) }
 
   claim if @stage is :loading(_) | :squeezing { @plant.has_apples() }
-  claim if @stage is :loading(left) { left <= loading_time }
+  claim if @stage is :loading(left) { 1 <= left <= loading_time }
+  claim if @stage is :emptying(left) { 1 <= left <= emptying_time }
 
 pub fn Day.new(growers: [Grower]) -> Day {
   claim result.allowance == 0 and result.overtime.ticks == 0 and result.working_ticks == 0
@@ -112,6 +113,14 @@ pub fn Day.step(edit self, policy: Policy) {
 
   // Nobody is started at 15:00 or later.
   claim if @now >= minutes(6 * 60) { @plant.batches.size == old @plant.batches.size }
+
+  // Every tick brings the end of the day nearer, whoever is in charge.
+  claim terminates
+  claim if old @is_over() {
+    identical(self, old self)
+  } else {
+    work_left(self) < work_left(old self)
+  }
 
   if @is_over() { return }
   if @is_due(policy) { @empty() }
@@ -304,4 +313,22 @@ pub fn Day.turns(self) -> List<Turn> {
   }
 
   line.turns(@line.tickets(), @now + this_load + @own_loads_to_come() * usual_load_time)
+}
+
+// Why the day ends
+
+// First the clock runs down, then the press's work, and then the pasteurizer's.
+pub spec fn work_left(day: Day) -> (Int, Int, Int) {
+  (max(closing_time - day.now, 0), pressing_left(day), bagging_left(day.plant))
+}
+
+// This is at least the ticks that the latest grower still needs. No load takes 200.
+spec fn pressing_left(day: Day) -> Int {
+  loads = 200 * (day.plant.batches.last()?.loads_left() else 0)
+  match day.stage {
+    :idle => loads + loading_time + 1
+    :loading(left) => loads + left
+    :squeezing => loads - min(day.plant.readings().size, longest_squeeze)
+    :emptying(left) => loads + loading_time + 1 + left
+  }
 }

@@ -24,6 +24,9 @@ pub type Plant {
     }
   }
 
+  // Only the latest grower can have apples left, so no tank waits for juice that won't come.
+  claim every place in 0..@batches.size - 1 { @batches[place].is_pressed() }
+
   // A grower who has been served has their whole yield, in full bags and a remainder.
   claim every place in 0..@served {
     batch = @batches[place]
@@ -82,7 +85,7 @@ pub fn Plant.latest_squeeze(self) -> Squeeze? {
 }
 
 pub fn Plant.admit(edit self, take grower: Grower) {
-  proved require @has_free_tank()
+  proved require @has_free_tank() and not @has_apples()
 
   @batches.push(Batch(grower, @batches.size % tank_count))
 }
@@ -98,6 +101,14 @@ pub fn Plant.end_load(edit self) {
   proved require @has_apples()
 
   @batches[@batches.size - 1].end_load()
+}
+
+// Each tick warms the heater, bags some juice or frees a tank, which makes up for a tick's cooling.
+pub spec fn bagging_left(plant: Plant) -> Int {
+  780
+    - plant.heater.temperature
+    + plant.batches.sum(batch => batch.in_tank)
+    + 5 * (plant.batches.size - plant.served)
 }
 
 pub fn Plant.pasteurize(edit self) {
@@ -125,6 +136,11 @@ pub fn Plant.pasteurize(edit self) {
       @batches[place].coolest_bagged
         == min(@heater.temperature, batch.coolest_bagged else @heater.temperature)
     }
+  }
+
+  // Juice can't go around forever once the pressing is done.
+  claim if not old @is_drained() and not old @has_apples() {
+    bagging_left(self) < bagging_left(old self)
   }
 
   if @is_drained() {
