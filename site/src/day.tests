@@ -190,6 +190,25 @@ test "over twenty days, the console makes more juice than any timer" {
   }
 }
 
+// README.md gives these counts, so change it when they change.
+test "the best timer for a day often beats the console, though no one timer does in all" {
+  set_time_limit(120s)
+  (crowd, days_beaten) = each((Crowd.quiet, 28), (Crowd.busy, 8), (Crowd.festival, 11))
+  days = List.filled_by(40, index => Day(Plan { crowd, number: index + 101 }.growers()))
+  by_console = days.map(day => finished(day, :console).plant.juice())
+
+  var beaten = Set<Int>()
+  for length in 2..=12 {
+    by_timer = days.map(day => finished(day, :timer(minutes(length))).plant.juice())
+    expect by_timer.sum() < by_console.sum()
+    for index, juice in by_timer {
+      if juice > by_console[index] { _ = beaten.add(index) }
+    }
+  }
+
+  expect beaten.size == days_beaten
+}
+
 type Meddling = wait(u8, Policy) | empty | extend | send_home(u8) | to_front(u8)
 
 fn meddle(edit day: Day, meddling: Meddling) {
