@@ -1,5 +1,9 @@
 import test_tabs { becomes_true, css }
-import ../page_helpers { open_page, text_of }
+import ../contest { Contest }
+import ../format { degrees, duration, liters }
+import ../growers { Plan }
+import ../page_helpers { open_page, skip_to_closing, text_of }
+import ../wording
 
 with test_tabs
 
@@ -21,4 +25,45 @@ test "a grower who went home is listed with the reason, and has no receipt" {
   tab.click("Send home")
   expect text_of(tab, ".gone .badge") == "Priya at 9:00, sent by you"
   expect text_of(tab, ".totals") == "0 growers served, 0 bags filled"
+}
+
+test "at closing, every receipt is its own grower's, and everyone else has a time and a reason" {
+  tab = open_page("/?crowd=festival&day=82")
+  tab.resize(1366, 2400)
+  tab.click("Send Femi home")
+  tab.click("Send home")
+  skip_to_closing(tab)
+
+  var contest = Contest(Plan { crowd: :festival, number: 82 })
+  contest.owner.day.send_home(2)
+  contest.finish()
+
+  // The newest receipt is on top.
+  var cells = List<Text>(), bags = 0
+  for place, batch in reverse contest.owner.day.plant.batches {
+    juice = batch.meter.sum(readings => readings.sum())
+    bags += juice / 5000
+    cells.extend([
+      batch.grower.name,
+      "{place + 1}",
+      wording.apples_of(batch.grower),
+      duration(batch.meter.sum(readings => readings.size)),
+      liters(juice),
+      "{juice / 5000}",
+      liters(juice % 5000),
+      if batch.sent_around == 0 { "–" } else { liters(batch.sent_around) },
+      degrees(batch.coolest_bagged else panic("nothing was bagged")),
+    ])
+  }
+
+  expect tab.texts(css(".ledger tbody td")) == cells
+  expect text_of(tab, ".totals") == "20 growers served, {bags} bags filled"
+  expect tab.texts(css(".gone .badge")) == [
+    "Femi at 9:00, sent by you",
+    "Lena at 12:51, couldn’t wait",
+    "Ximena at 13:07, couldn’t wait",
+    "Yusuf at 13:10, couldn’t wait",
+    "Priya at 14:48, couldn’t wait",
+    "Rosa at 15:00, still in line at closing",
+  ]
 }
