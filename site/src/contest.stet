@@ -47,11 +47,19 @@ pub fn Contest.finish(edit self) {
 pub data Outcome { juice: Int, sent_home: Int }
 
 pub fn outcome(day: Day) -> Outcome {
+  // A day's score is all the juice that was metered, to a tenth of a liter, and all who went home.
+  claim result.juice
+    == day.plant.batches.sum(batch => batch.meter.sum(readings => readings.sum())) / 100 * 100
+  claim result.sent_home == day.line.sent_home.size
+
   Outcome { juice: whole_tenths(day.plant.juice()), sent_home: day.line.sent_home.size }
 }
 
 // What the owner has made of the day, less what the console alone has.
 pub fn Contest.difference(self) -> Outcome {
+  claim result.juice == outcome(@owner.day).juice - outcome(@console.day).juice
+  claim result.sent_home == @owner.day.line.sent_home.size - @console.day.line.sent_home.size
+
   (ours, theirs) = (outcome(@owner.day), outcome(@console.day))
   Outcome { juice: ours.juice - theirs.juice, sent_home: ours.sent_home - theirs.sent_home }
 }

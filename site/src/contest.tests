@@ -37,6 +37,20 @@ test "an owner who never empties the press has the twenty-minute timer's day" (p
     == TimedDay { squeeze_minutes: 20, outcome: outcome(contest.owner.day) }
 }
 
+test "each of the report's timers squeezes for the time that it's labeled with" (plan: Plan) {
+  timed = timed_days(plan)
+  expect timed.map(day => day.squeeze_minutes) == [2, 3, 5, 8, 12, 20]
+  for timer in timed {
+    var day = Day(plan.growers())
+    while not day.is_over() {
+      if day.plant.readings().size == timer.squeeze_minutes * 6 { day.empty() }
+      day.step(:nothing)
+    }
+
+    expect timer.outcome == outcome(day)
+  }
+}
+
 test "the console can be beaten, as the help says, by moving up whoever will leave soonest" {
   var contest = Contest(Plan { crowd: :busy, number: 8 })
   while not contest.is_over() {

@@ -17,13 +17,14 @@ test "keeping a diary doesn't change the day, and it covers every tick" (
   plan: Plan,
   policy: Policy,
 ) {
-  var diary = Diary(plan.growers()), day = Day(plan.growers())
+  var diary = Diary(plan.growers()), day = Day(plan.growers()), reheating = 0
   while not day.is_over() {
     day.step(policy)
     diary.step(policy)
+    if day.plant.heater.activity() == :reheating { reheating += 1 }
   }
 
-  expect diary.day == day
+  expect diary.day == day and diary.reheating_ticks() == reheating
   expect diary.press.sum(span => span.ticks) == day.now
   expect diary.press.filter(span => span.spent == :overtime).sum(span => span.ticks)
     == day.overtime_today.ticks

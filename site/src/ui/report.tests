@@ -1,4 +1,4 @@
-import test_tabs { BrowserTab, css }
+import test_tabs { BrowserTab, becomes_true, css }
 import ../page_helpers { open_page, skip_to_closing, text_of }
 
 with test_tabs
@@ -43,6 +43,23 @@ test "Skip to closing finishes an owner's day that runs later than the console's
   expect text_of(tab, ".clock") == "15:23"
   expect text_of(tab, ".tank text") == "clean | clean | clean"
   expect text_of(tab, ".totals").starts_with("{26 - tab.count(css(".gone .badge"))} growers served")
+}
+
+// The console's own day ends at 15:48. Without Nell the owner's ends later, and without Femi
+// sooner.
+test "on the clock, the report waits for whichever day ends later" {
+  set_time_limit(120s)
+  (name, clock, score, summary) = each(
+    ("Nell", "15:49", "−66.6 L | 2,507.8 L", "2,507.8 L for 21 growers, and 5"),
+    ("Femi", "15:10", "−321.5 L | 2,252.9 L", "2,252.9 L for 20 growers, and 6"),
+  )
+  tab = open_page("/?crowd=festival&day=82")
+  tab.set_frame_rate(4)
+  for button in ["Send {name} home", "Send home", "16×", "Start"] { tab.click(button) }
+  expect becomes_true(1m, () => tab.count(css(".report")) == 1)
+  expect text_of(tab, ".clock") == clock
+  expect text_of(tab, ".gained dd") == "{score} against its 2,574.4 L"
+  expect text_of(tab, ".summary") == "You pressed {summary} went home without juice."
 }
 
 fn column_of(tab: BrowserTab, place: Int) -> List<F64> {

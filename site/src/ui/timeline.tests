@@ -27,6 +27,10 @@ test "the timeline grows past 15:30, to the end of whichever day runs later" {
   expect (end_of_bagging(tab, 1), end_of_bagging(tab, 2)) == (owner_ends, 2452)
   expect view_boxes(tab).all(box => box == "0 0 {length} 30")
 
+  // Each lane has a mark for everyone who went home, whatever the reason.
+  expect tab.count(css(".lane:nth-child(1) .mark")) == tab.count(css(".gone .badge"))
+  expect tab.count(css(".lane:nth-child(2) .mark")) == 4
+
   // The hours keep to the same scale, and so does the mark for Priya, who gives up at tick 2,093.
   expect text_of(tab, ".hours span") == "9:00 | 10:00 | 11:00 | 12:00 | 13:00 | 14:00 | 15:00"
   expect tab.attribute(css(".hours span:last-child"), "style") == "left: {three_o_clock};"
