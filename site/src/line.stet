@@ -66,6 +66,9 @@ pub fn Line.call_next(edit self) -> Grower? {
 pub fn Line.send_home(edit self, id: Int, now: Ticks) {
   claim every other: Int { appearances(self, other) == appearances(old self, other) }
 
+  // Nobody else is sent in their place.
+  claim every departure in @sent_home[old @sent_home.size..] { departure.grower.id == id }
+
   place = @place_of(id) else return
   @sent_home.push(Departure { grower: @waiting.remove(place), at: now, reason: :owner })
 }

@@ -43,6 +43,38 @@ test "the owner moves growers and sends them home, and a second try does nothing
   expect ids(line) == [0, 2] and departures(line) == [(1, 9, :owner)]
 }
 
+// Growers 0 to 7 are in line, and nobody has the id 8.
+type Id = Int where 0 <= it <= 8
+type Change = move(Id, Id?) | send_home(Id) | call_next
+
+test "a long line agrees with a plain list, whatever the owner does" (changes: List<Change>) {
+  var line = Line(List.filled_by(8, id => grower_with(id, [[]])))
+  line.catch_up(0)
+  var order = List.filled_by(8, id => Int(id)), gone = List<Int>()
+  for change in changes {
+    match change {
+      :move(id, ahead_of) => {
+        line.move(id, ahead_of)
+        if order.has(id) and ahead_of != id {
+          order.retain(other => other != id)
+          order.insert(order.find(ahead_of else -1) else order.size, id)
+        }
+      }
+      :send_home(id) => {
+        line.send_home(id, 0)
+        if order.has(id) { gone.push(id) }
+        order.retain(other => other != id)
+      }
+      :call_next => {
+        expect line.call_next()?.id == order.first()
+        if not order.is_empty() { _ = order.remove(0) }
+      }
+    }
+
+    expect ids(line) == order and departures(line).map(departure => departure.0) == gone
+  }
+}
+
 test "a grower who will have left holds nobody up" {
   var line = sample()
   line.catch_up(5)

@@ -1,3 +1,4 @@
+import ./heater { Activity }
 import ./helpers { grower_with }
 
 fn press_at_once(edit plant: Plant, id: Int, juice: Milliliters) {
@@ -49,6 +50,24 @@ test "the pump waits for six liters while more is coming" {
   _ = plant.squeeze()
   run(edit plant, 1)
   expect plant.heater.activity() == :reheating
+}
+
+test "the pump waits between a grower's loads too, and drains the tank after their last" {
+  var plant = Plant()
+  plant.admit(grower_with(0, [[2000], [1000]]))
+  for activity in [Activity.starved, :reheating] {
+    _ = plant.squeeze()
+    plant.end_load()
+    run(edit plant, 1)
+    expect plant.heater.activity() == activity
+  }
+}
+
+test "the backlog is every tank's juice and the time to reheat, or nothing if they're all dry" {
+  var plant = Plant()
+  expect plant.backlog() == 0
+  for id, juice in [2200, 11_000, 4400] { press_at_once(edit plant, id, juice) }
+  expect plant.backlog() == 2 + 10 + 4 + 5
 }
 
 test "a fourth grower waits for the first one's tank, and each gets their own juice" {

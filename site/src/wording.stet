@@ -10,6 +10,11 @@ pub type Tone = calm | go | stop
 pub data Headline { title: Text, detail: Text, tone: Tone = :calm }
 
 pub fn headline(day: Day, advice: Advice) -> Headline {
+  // During a squeeze, the words come from the advice alone, so they're as blind as it is.
+  claim if day.stage == :squeezing {
+    result == verdict_headline(advice, day.plant.readings().size)
+  }
+
   name = day.plant.batches.last()?.grower.name else ""
   match day.stage {
     :idle => idle_headline(day)
