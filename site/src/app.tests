@@ -3,7 +3,8 @@ import ./day { Day }
 import ./format { time_of_day }
 import ./growers { Plan }
 import ./page_helpers {
-  open_page, play_to_first_question, skip_to_closing, text_of, wait_for_verdict,
+  open_page, play_to_first_question, play_to_question_at, skip_to_closing, text_of,
+  wait_for_verdict,
 }
 
 with test_tabs
@@ -54,6 +55,13 @@ test "Ask me stops the clock at the advice, at any speed, and shows the reasons"
   expect tab.is_visible("4 loads waiting") and tab.is_visible("fed for 6 min 50 s")
 }
 
+// The pace is 5.274 L a minute, so one load waiting asks for 12% of 4.674.
+test "a hungry pasteurizer's part of the bar is shown, and the parts add up" {
+  tab = open_page("/?crowd=quiet&day=2")
+  play_to_question_at(tab, "9:23")
+  expect text_of(tab, ".reckoning div:not(.flow-now) dd") == "1.3 | 0.6 | +0.5 | +0.2"
+}
+
 // Each time of day at which the advice turns to emptying, if it's always taken at once.
 fn times_of_advice(plan: Plan) -> List<Text> {
   var day = Day(plan.growers()), times = List<Text>()
@@ -97,6 +105,22 @@ test "either answer to the question starts the clock again" {
   expect tab.is_disabled("Empty now") and tab.is_disabled("2 min longer")
   wait_for_verdict(tab, "Loading Priya’s apples")
   expect text_of(tab, ".clock") == "9:12"
+}
+
+test "a load can be extended to twenty minutes and no further, and the chart grows to fit" {
+  tab = open_page()
+  tab.click("16×")
+  play_to_first_question(tab)
+  expect text_of(tab, ".minute").ends_with("10 min")
+
+  // The advice came after 5 min 40 s, so the eighth extension is cut short.
+  for _ in 0..8 {
+    tab.click("2 min longer")
+    expect becomes_true(1m, () => tab.count(css(".asking")) == 1)
+  }
+
+  expect text_of(tab, ".clock") == "9:23" and text_of(tab, ".minute").ends_with("20 min")
+  expect tab.is_disabled("2 min longer") and not tab.is_disabled("Empty now")
 }
 
 test "by hand, the advice waits for the owner, for up to twenty minutes" {

@@ -206,7 +206,8 @@ pub fn Day.empty(edit self) {
 
 // Has the console leave this load in the press for longer than it would have.
 pub fn Day.extend(edit self) {
-  claim @overtime_left() == old @overtime_left() + (if @stage == :squeezing { minutes(2) } else { 0 })
+  claim @overtime_left()
+    == old @overtime_left() + (if @stage == :squeezing { minutes(2) } else { 0 })
   claim identical(self, Day { ..old self, allowance: @allowance })
 
   if @stage != :squeezing { return }

@@ -19,6 +19,16 @@ pub fn play_to_first_question(tab: BrowserTab) {
   wait_for_verdict(tab, "Empty the press")
 }
 
+// Takes the console's advice at each question, until it asks one at this time of day.
+pub fn play_to_question_at(tab: BrowserTab, time: Str) {
+  for button in ["Ask me", "16×", "Start"] { tab.click(button) }
+  loop {
+    expect becomes_true(1m, () => tab.count(css(".asking")) == 1)
+    if text_of(tab, ".clock") == time { return }
+    tab.click("Empty now")
+  }
+}
+
 pub fn skip_to_closing(tab: BrowserTab) {
   tab.click("Skip to closing")
   tab.click("Finish the day")

@@ -31,8 +31,13 @@ pub fn receipts(plant: Plant) -> List<Receipt> {
   // The rest of a receipt is that grower's too, and it never shows juice bagged under 72 °C.
   claim every place, receipt in result {
     batch = plant.batches[place]
-    receipt.number == place + 1 and receipt.sent_around == batch.sent_around
-      and (if batch.coolest_bagged is some(coolest) { receipt.coolest == some(Int(coolest)) and coolest >= 720 } else { receipt.coolest is none and receipt.juice == 0 })
+    receipt.number == place + 1
+      and receipt.sent_around == batch.sent_around
+      and (if batch.coolest_bagged is some(coolest) {
+        receipt.coolest == some(Int(coolest)) and coolest >= 720
+      } else {
+        receipt.coolest is none and receipt.juice == 0
+      })
   }
 
   List.filled_by(plant.served, place => receipt_for(plant.batches[place], place + 1))

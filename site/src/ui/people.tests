@@ -1,5 +1,5 @@
 import test_tabs { css }
-import ../page_helpers { open_page, text_of, wait_for_verdict }
+import ../page_helpers { open_page, play_to_question_at, text_of, wait_for_verdict }
 
 with test_tabs
 
@@ -10,4 +10,11 @@ test "the picture has each grower, with a crate for each load that's still to go
   tab.click("Start")
   wait_for_verdict(tab, "Loading Priya’s apples")
   expect text_of(tab, ".figure") == "Priya | Nell" and tab.count(css(".crate")) == 3
+}
+
+test "those at the back of a long line are counted, though they're out of the picture" {
+  tab = open_page("/?crowd=festival&day=458")
+  play_to_question_at(tab, "9:36")
+  expect tab.is_visible("9 waiting") and text_of(tab, ".more") == "+2 more"
+  expect tab.count(css(".figure")) == 1 + 7
 }

@@ -1,5 +1,5 @@
 import test_tabs { becomes_true, css, wait }
-import ../page_helpers { open_page, play_to_first_question, text_of }
+import ../page_helpers { open_page, play_to_first_question, play_to_question_at, text_of }
 
 with test_tabs
 
@@ -33,4 +33,18 @@ test "juice is drawn going around while the heater is too cool, and never into a
 
   always(() => tab.count(css(".too-cool")) + tab.count(css(".stream.hot")) < 2, () => wait(10s))
   expect tab.count(css(".stream.hot")) == 1 and tab.count(css(".stream.cool")) == 0
+}
+
+// Ximena is the third grower, and her load has slowed so much that the heater has cooled.
+test "cool juice is drawn going back to the tank that it came from" {
+  tab = open_page("/?crowd=quiet&day=267")
+  play_to_question_at(tab, "9:49")
+  expect text_of(tab, ".tank text") == "clean | clean | Ximena | 7.0 L"
+
+  // That tank's middle is at 802.
+  expect tab.attribute(css(".stream[d$='H872']"), "d") == "M802 168V186H856V150H872"
+  expect tab.attribute(css(".stream.cool"), "d") == "M956 112H982V44H814V84"
+
+  // Two growers have been served, so the bags that show are hers: 57.2 of her 64.2 L so far.
+  expect text_of(tab, ".stack") == "Ximena: 11 bags"
 }
