@@ -56,7 +56,12 @@ pub fn Batch.loads_left(self) -> Int { @meter.size - @loads_done }
 
 pub fn Batch.is_pressed(self) -> Bool { @loads_done == @meter.size }
 
-pub fn Batch.is_finished(self) -> Bool { @is_pressed() and @in_tank == 0 }
+pub fn Batch.is_finished(self) -> Bool {
+  // The rule about tanks leans on this: there's no juice in the tank, and none to come.
+  claim result == (@in_tank == 0 and @loads_done == @grower.loads.size)
+
+  @is_pressed() and @in_tank == 0
+}
 
 // Squeezes the current load for a tick, and returns the juice that ran into the tank.
 pub fn Batch.squeeze(edit self) -> Milliliters {
