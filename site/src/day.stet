@@ -254,7 +254,6 @@ pub proof fn emptying_ignores_what_is_unseen(one: Day, other: Day, policy: Polic
   }
 
   advice_ignores_what_is_unseen(one, other)
-  prove one.plant.readings() == other.plant.readings()
 }
 
 spec fn look_alike(one: Day, other: Day) -> Bool {
