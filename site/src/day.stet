@@ -111,7 +111,8 @@ pub fn Day.step(edit self, policy: Policy) {
     every place, batch in old @plant.batches { @plant.batches[place].bagged() == batch.bagged() }
   }
 
-  // Nobody is started at 15:00 or later.
+  // Nobody is sent home in the owner's name, or started at 15:00 or later.
+  claim Line.send_home never called
   claim if @now >= minutes(6 * 60) { @plant.batches.size == old @plant.batches.size }
 
   // Every tick brings the end of the day nearer, whoever is in charge.
