@@ -15,6 +15,21 @@ test "a load can be run from the keyboard" {
   expect text_of(tab, ".verdict h2") == "Emptying the press"
 }
 
+// Ximena's only load is in at tick 18, which is 6 seconds in, and its first juice comes at tick 19.
+test "a load can't be emptied before its first juice has run" {
+  tab = open_page()
+  tab.press("p")
+  wait_for_verdict(tab, "Measuring the flow")
+  for key in ["p", "e"] { tab.press(key) }
+  expect text_of(tab, ".verdict h2") == "Measuring the flow" and tab.is_disabled("Empty now")
+
+  tab.press("p")
+  wait(0.5s)
+  tab.press("e")
+  expect text_of(tab, ".verdict h2") == "Emptying the press"
+  expect text_of(tab, "figcaption strong") == "5.2 L in 10 s"
+}
+
 test "the help holds the clock, and keeps the keys to itself" {
   tab = open_page()
   tab.press("p")
