@@ -22,6 +22,9 @@ pub type Batch {
 }
   claim @meter.size == @grower.loads.size and 0 <= @loads_done <= @meter.size
 
+  // Nobody's apples are thrown out unpressed.
+  claim every load in 0..@loads_done { @meter[load].size >= 1 }
+
   // Every drop that was metered came from this grower's own apples.
   claim every load, readings in @meter {
     every tick, reading in readings { reading == @grower.loads[load].drip(tick) }

@@ -243,3 +243,13 @@ test "whatever the owner does, each grower gets all their own juice or goes home
     expect (batch.bags, batch.remainder) == (juice / 5000, juice % 5000)
   }
 }
+
+test "everyone who's served gets some juice, however hasty the owner is" (plan: Plan) {
+  var day = Day(plan.growers())
+  while not day.is_over() {
+    day.empty()
+    day.step(:timer(0))
+  }
+
+  expect day.plant.served > 0 and day.plant.batches.all(batch => batch.bagged() > 0)
+}
