@@ -79,7 +79,7 @@ pub fn Batch.squeeze(edit self) -> Milliliters {
 }
 
 pub fn Batch.end_load(edit self) {
-  require not @is_pressed()
+  require not @is_pressed() and not @meter[@loads_done].is_empty()
 
   @loads_done += 1
 }

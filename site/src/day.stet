@@ -190,7 +190,7 @@ pub fn Day.is_due(self, policy: Policy) -> Bool {
 
   match policy {
     :console => @advice().verdict == :empty and @overtime_left() == 0
-    :timer(ticks) => @plant.readings().size >= ticks
+    :timer(ticks) => @can_empty() and @plant.readings().size >= ticks
     :nothing => false
   }
 }
@@ -199,8 +199,11 @@ pub fn Day.overtime_left(self) -> Int { max(@allowance - @overtime.ticks, 0) }
 
 // What the owner can do
 
+// A load has to give its first juice, or its grower would be served nothing.
+pub fn Day.can_empty(self) -> Bool { @stage == :squeezing and not @plant.readings().is_empty() }
+
 pub fn Day.empty(edit self) {
-  if @stage != :squeezing { return }
+  if not @can_empty() { return }
   @stage = :emptying(emptying_time)
   @plant.end_load()
 }

@@ -98,7 +98,7 @@ pub fn Plant.squeeze(edit self) -> Milliliters {
 }
 
 pub fn Plant.end_load(edit self) {
-  proved require @has_apples()
+  proved require @has_apples() and not @readings().is_empty()
 
   @batches[@batches.size - 1].end_load()
 }

@@ -5,7 +5,7 @@ fn press_at_once(edit plant: Plant, id: Int, juice: Milliliters) {
   if not plant.has_free_tank() { panic("no tank is free") }
   plant.admit(grower_with(id, [[juice]]))
   if plant.has_apples() { _ = plant.squeeze() }
-  if plant.has_apples() { plant.end_load() }
+  if plant.has_apples() and not plant.readings().is_empty() { plant.end_load() }
 }
 
 fn run(edit plant: Plant, ticks: Int) {

@@ -41,10 +41,11 @@ pub live is_running = @is_playing and @prompt is none and not @is_asking and not
 // Nobody wants to watch an empty yard, so a lull passes at the top speed.
 live ticks_per_second = (if @today.is_quiet() { Speed.fastest } else { @speed }).ticks_per_second
 
-pub live can_empty = @today.stage == :squeezing
+pub live can_empty = @today.can_empty()
 
-pub live can_extend =
-  @can_empty and @control != :by_hand and @today.plant.readings().size < longest_squeeze
+pub live can_extend = @today.stage == :squeezing
+  and @control != :by_hand
+  and @today.plant.readings().size < longest_squeeze
 
 task run_clock {
   run while @is_running
