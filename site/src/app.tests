@@ -123,6 +123,16 @@ test "a load can be extended to twenty minutes and no further, and the chart gro
   expect tab.is_disabled("2 min longer") and not tab.is_disabled("Empty now")
 }
 
+test "the time that the owner is promised stops at twenty minutes, however much they ask for" {
+  tab = open_page()
+  play_to_first_question(tab)
+  tab.click("Pause")
+
+  // The advice came after 5 min 40 s.
+  for _ in 0..12 { tab.press("l") }
+  expect text_of(tab, ".hint") == "On your word, this load has 14 min 20 s to run past the advice."
+}
+
 test "by hand, the advice waits for the owner, for up to twenty minutes" {
   tab = open_page()
   tab.click("By hand")

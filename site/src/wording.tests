@@ -45,3 +45,27 @@ test "the reasons for the bar name what the console can see" {
   expect line_reason(Situation { ..seen, is_next_blocked: true }) == "no tank is free for the next"
   expect pasteurizer_reason(seen) == "dry in 4 min 50 s"
 }
+
+// A 92 L load with a half time of four and a half minutes, like the slowest soft McIntosh. It's
+// still giving 0.69 L a minute at twenty minutes.
+const slow: List<Milliliters> =
+  List.filled_by(120, t => 92_000 * (t + 1) / (t + 28) - 92_000 * t / (t + 27))
+
+fn words_after(ticks: Int, drips: List<Milliliters>) -> Text {
+  var day = Day([grower_with(0, [drips])])
+  for _ in 0..18 + ticks { day.step(:nothing) }
+  words = headline(day, day.advice())
+  "{words.title}. {words.detail}"
+}
+
+test "the console's forecast stops at twenty minutes, and then it says to empty" {
+  // The load has given 63.4 L at ten minutes, and 75.1 L at twenty.
+  expect words_after(60, slow) == "Keep squeezing. About 10 min to go, for 11.6 L more."
+  expect words_after(120, slow) == "Empty the press. No load is squeezed for more than 20 min."
+}
+
+test "near twenty minutes, the console only offers the time that's left" {
+  // Half of that load gives 46 × (120 / 147 − 114 / 141) L in its last minute.
+  expect words_after(114, slow.map(drip => drip / 2))
+    == "Empty the press. Another 1 min would give about 0.3 L."
+}
