@@ -79,6 +79,9 @@ pub fn advise(readings: [Milliliters], situation: Situation) -> Advice {
   claim result.bar == situation.bar()
   claim (result.verdict == :empty) == (result.flow is some(flow) and flow < result.bar.total())
 
+  // The console never counts on time that the load won't be given.
+  claim if result.verdict is :squeeze(left) { 1 <= left <= minutes(20) - readings.size }
+
   bar = situation.bar()
   fitted = curve.fit(readings)
     else return Advice { verdict: :measuring, bar, curve: none, flow: none }

@@ -182,6 +182,9 @@ pub fn Day.is_due(self, policy: Policy) -> Bool {
     result == (@advice().verdict == :empty and @overtime.ticks >= @allowance)
   }
 
+  // It never empties a load, or stops to ask, while it's advising anything else.
+  claim if policy == :console and result { @advice().verdict == :empty }
+
   claim if @stage != :squeezing { not result }
   claim if @stage == :squeezing and @plant.readings().size >= minutes(20) { result }
 
@@ -195,7 +198,12 @@ pub fn Day.is_due(self, policy: Policy) -> Bool {
   }
 }
 
-pub fn Day.overtime_left(self) -> Int { max(@allowance - @overtime.ticks, 0) }
+pub fn Day.overtime_left(self) -> Int {
+  // The owner is never promised time that the load won't be given.
+  claim result == 0 or @plant.readings().size + result <= minutes(20)
+
+  max(@allowance - @overtime.ticks, 0)
+}
 
 // What the owner can do
 
