@@ -1,5 +1,6 @@
 // When to empty the press. Each minute of squeezing is a minute that the next load has to wait, so
 // the console sets a bar for what that minute is worth, and says to stop when the flow is under it.
+import ./apples { time_left_after }
 import ./curve { Curve }
 import ./units { Milliliters, Ticks, minutes, whole_tenths }
 
@@ -69,7 +70,8 @@ pub proof fn pressure_never_lowers_the_bar(calm: Situation, rushed: Situation) {
   claim calm.bar().pasteurizer <= rushed.bar().pasteurizer
 }
 
-// `squeeze` has the ticks that are left until the flow should reach the bar, if nothing changes.
+// `squeeze` has the ticks that are left until the flow should reach the bar or the load's time is
+// up, if nothing changes.
 pub type Verdict = measuring | squeeze(Int) | empty
 
 pub data Advice { verdict: Verdict, bar: Bar, curve: Curve?, flow: Milliliters? }
@@ -77,22 +79,26 @@ pub data Advice { verdict: Verdict, bar: Bar, curve: Curve?, flow: Milliliters? 
 pub fn advise(readings: [Milliliters], situation: Situation) -> Advice {
   claim if readings.size < 6 { result.verdict == :measuring }
   claim result.bar == situation.bar()
-  claim (result.verdict == :empty) == (result.flow is some(flow) and flow < result.bar.total())
+  claim (result.verdict == :empty)
+    == (readings.size >= minutes(20) or (result.flow is some(flow) and flow < result.bar.total()))
 
   // The console never counts on time that the load won't be given.
   claim if result.verdict is :squeeze(left) { 1 <= left <= minutes(20) - readings.size }
 
   bar = situation.bar()
-  fitted = curve.fit(readings)
-    else return Advice { verdict: :measuring, bar, curve: none, flow: none }
+  time_left = time_left_after(readings.size)
+  fitted = curve.fit(readings) else {
+    verdict: Verdict = if time_left == 0 { :empty } else { :measuring }
+    return Advice { verdict, bar, curve: none, flow: none }
+  }
 
   now = F64(readings.size)
   flow = fitted.flow_at(now).to_int_clamped(0, Int.max_value())
   ticks_left = (fitted.time_of_flow(F64(bar.total())) - now).ceil()
-  verdict: Verdict = if flow < bar.total() {
+  verdict: Verdict = if time_left == 0 or flow < bar.total() {
     :empty
   } else {
-    :squeeze(ticks_left.to_int_clamped(1, minutes(60)))
+    :squeeze(ticks_left.to_int_clamped(1, time_left))
   }
 
   Advice { verdict, bar, curve: fitted, flow }

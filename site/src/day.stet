@@ -1,6 +1,6 @@
 // A day at the press, a tick at a time.
 import ./advice { Advice, Situation, advise, changeover, emptying_time, loading_time }
-import ./apples { Load, longest_squeeze }
+import ./apples { Load, longest_squeeze, time_left_after }
 import ./batch { Batch }
 import ./growers { Grower, closing_time }
 import ./line { Line, Turn, appearances, is_deserted, usual_load_time }
@@ -183,7 +183,7 @@ pub fn Day.is_due(self, policy: Policy) -> Bool {
   }
 
   // It never empties a load, or stops to ask, while it's advising anything else.
-  claim if policy == :console and result { @advice().verdict == :empty }
+  claim if policy == :console and result and @advice() returns advice { advice.verdict == :empty }
 
   claim if @stage != :squeezing { not result }
   claim if @stage == :squeezing and @plant.readings().size >= minutes(20) { result }
@@ -202,7 +202,7 @@ pub fn Day.overtime_left(self) -> Int {
   // The owner is never promised time that the load won't be given.
   claim result == 0 or @plant.readings().size + result <= minutes(20)
 
-  max(@allowance - @overtime.ticks, 0)
+  min(max(@allowance - @overtime.ticks, 0), time_left_after(@plant.readings().size))
 }
 
 // What the owner can do
@@ -218,8 +218,8 @@ pub fn Day.empty(edit self) {
 
 // Has the console leave this load in the press for longer than it would have.
 pub fn Day.extend(edit self) {
-  claim @overtime_left()
-    == old @overtime_left() + (if @stage == :squeezing { minutes(2) } else { 0 })
+  spec asked_for = old @overtime_left() + (if old @stage == :squeezing { minutes(2) } else { 0 })
+  claim @overtime_left() == min(asked_for, max(minutes(20) - @plant.readings().size, 0))
   claim identical(self, Day { ..old self, allowance: @allowance })
 
   if @stage != :squeezing { return }

@@ -1,5 +1,5 @@
 // A day together with a record of how the press and the pasteurizer spent it.
-import ./day { Day, Policy }
+import ./day { Day, Policy, work_left }
 import ./growers { Grower }
 import ./heater { Activity }
 
@@ -14,6 +14,11 @@ pub fn Diary.new(growers: [Grower]) -> Diary { Diary { day: Day(growers) } }
 
 pub fn Diary.step(edit self, policy: Policy) {
   claim if old @day.stage == :squeezing { (@day.stage != :squeezing) == old @day.is_due(policy) }
+  claim if old @day.is_over() {
+    identical(self, old self)
+  } else {
+    work_left(@day) < work_left(old @day)
+  }
 
   if @day.is_over() { return }
 

@@ -1,5 +1,6 @@
 // What the console says, in the owner's words.
 import ./advice { Advice, Situation, changeover }
+import ./apples { longest_squeeze, time_left_after }
 import ./contest { Outcome }
 import ./day { Day, extension }
 import ./format { duration, liters }
@@ -50,6 +51,14 @@ fn idle_headline(day: Day) -> Headline {
 }
 
 fn verdict_headline(advice: Advice, now: Int) -> Headline {
+  if now >= longest_squeeze {
+    return Headline {
+      title: "Empty the press",
+      detail: "No load is squeezed for more than {duration(longest_squeeze)}.",
+      tone: :stop,
+    }
+  }
+
   curve = advice.curve else return Headline {
     title: "Measuring the flow",
     detail: "It takes a minute to fit a curve.",
@@ -64,10 +73,11 @@ fn verdict_headline(advice: Advice, now: Int) -> Headline {
     }
   }
 
-  gain = liters(curve.juice_between(now, now + extension))
+  longer = min(extension, time_left_after(now))
+  gain = liters(curve.juice_between(now, now + longer))
   Headline {
     title: "Empty the press",
-    detail: "Another {duration(extension)} would give about {gain}.",
+    detail: "Another {duration(longer)} would give about {gain}.",
     tone: :stop,
   }
 }
