@@ -1,3 +1,4 @@
+import ./growers { Plan }
 import ./helpers { grower_with }
 import ./units { Milliliters }
 
@@ -68,4 +69,16 @@ test "near twenty minutes, the console only offers the time that's left" {
   // Half of that load gives 46 × (120 / 147 − 114 / 141) L in its last minute.
   expect words_after(114, slow.map(drip => drip / 2))
     == "Empty the press. Another 1 min would give about 0.3 L."
+}
+
+// The second load's first six readings splutter so that its flow hardly seems to fall.
+test "the console gives no forecast while its curve holds more juice than the apples could" {
+  var day = Day(Plan { crowd: :festival, number: 3376 }.growers())
+  while day.now < 89 { day.step(:console) }
+  expect day.plant.readings().size == 6
+  expect headline(day, day.advice())
+    == Headline { title: "Measuring the flow", detail: "It’s too soon to say how long it needs." }
+
+  for _ in 0..6 { day.step(:console) }
+  expect headline(day, day.advice()).title == "Keep squeezing"
 }
