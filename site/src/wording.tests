@@ -1,6 +1,6 @@
 import ./growers { Plan }
 import ./helpers { grower_with }
-import ./units { Milliliters }
+import ./units { Milliliters, minutes }
 
 fn verdict_for(juice: Int, sent_home: Int) -> Text { closing_verdict(Outcome { juice, sent_home }) }
 
@@ -81,4 +81,24 @@ test "the console gives no forecast while its curve holds more juice than the ap
 
   for _ in 0..6 { day.step(:console) }
   expect headline(day, day.advice()).title == "Keep squeezing"
+}
+
+// The milliliters in words such as "About 30 s to go, for 1.5 L more."
+fn juice_promised(detail: Str) -> Int? {
+  (before, some(_)) = detail.cut_text(" L") else return none
+  (_, some(figure)) = before.cut_last(' ') else panic("no figure")
+  100 * (figure.replace(",", "").replace(".", "").to_int() else panic("not a number"))
+}
+
+test "the console never promises a load more juice than its apples weigh, and does forecast" (
+  plan: Plan,
+) {
+  var day = Day(plan.growers())
+  while not day.is_over() {
+    readings = day.plant.readings()
+    promised = juice_promised(headline(day, day.advice()).detail)
+    if promised is some(juice) { expect readings.sum() + juice <= 120_000 }
+    if minutes(3) <= readings.size < minutes(20) { expect promised is not none }
+    day.step(:console)
+  }
 }
