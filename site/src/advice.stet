@@ -1,6 +1,6 @@
 // When to empty the press. Each minute of squeezing is a minute that the next load has to wait, so
 // the console sets a bar for what that minute is worth, and says to stop when the flow is under it.
-import ./apples { time_left_after }
+import ./apples { kilos_per_load, time_left_after }
 import ./curve { Curve }
 import ./units { Milliliters, Ticks, minutes, whole_tenths }
 
@@ -94,11 +94,19 @@ pub fn advise(readings: [Milliliters], situation: Situation) -> Advice {
 
   now = F64(readings.size)
   flow = fitted.flow_at(now).to_int_clamped(0, Int.max_value())
-  ticks_left = (fitted.time_of_flow(F64(bar.total())) - now).ceil()
-  verdict: Verdict = if time_left == 0 or flow < bar.total() {
-    :empty
+  if time_left == 0 or flow < bar.total() {
+    return Advice { verdict: :empty, bar, curve: fitted, flow }
+  }
+
+  ticks_left = (fitted.time_of_flow(F64(bar.total())) - now).ceil().to_int_clamped(1, time_left)
+
+  // A few spluttering readings can look nearly level, and foretell more juice than the apples
+  // weigh.
+  foretold = readings.sum() + fitted.juice_between(readings.size, readings.size + ticks_left)
+  verdict: Verdict = if foretold > kilos_per_load * 1000 {
+    :measuring
   } else {
-    :squeeze(ticks_left.to_int_clamped(1, time_left))
+    :squeeze(ticks_left)
   }
 
   Advice { verdict, bar, curve: fitted, flow }

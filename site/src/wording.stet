@@ -2,6 +2,7 @@
 import ./advice { Advice, Situation, changeover }
 import ./apples { longest_squeeze, time_left_after }
 import ./contest { Outcome }
+import ./curve { fewest_readings }
 import ./day { Day, extension }
 import ./format { duration, liters }
 import ./growers { Grower, closing_time }
@@ -59,11 +60,18 @@ fn verdict_headline(advice: Advice, now: Int) -> Headline {
     }
   }
 
-  curve = advice.curve else return Headline {
-    title: "Measuring the flow",
-    detail: "It takes a minute to fit a curve.",
+  if advice.verdict == :measuring {
+    return Headline {
+      title: "Measuring the flow",
+      detail: if now < fewest_readings {
+        "It takes a minute to fit a curve."
+      } else {
+        "It’s too soon to say how long it needs."
+      },
+    }
   }
 
+  curve = advice.curve else panic("advice before the limit comes from a curve")
   if advice.verdict is :squeeze(left) {
     gain = liters(curve.juice_between(now, now + left))
     return Headline {

@@ -98,7 +98,7 @@ test "the console never promises a load more juice than its apples weigh, and do
     readings = day.plant.readings()
     promised = juice_promised(headline(day, day.advice()).detail)
     if promised is some(juice) { expect readings.sum() + juice <= 120_000 }
-    if minutes(3) <= readings.size < minutes(20) { expect promised is not none }
+    if minutes(2) <= readings.size < minutes(20) { expect promised is not none }
     day.step(:console)
   }
 }
