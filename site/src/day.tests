@@ -171,6 +171,14 @@ test "a grower who started before closing is finished, and the next is sent home
   expect day.line.sent_home.map(departure => departure.reason) == [:closing]
 }
 
+// The last load is still running at 4 L a minute at 14:59, when nobody else could be started.
+test "the day's last load isn't cut short for growers who can't be started" {
+  var day = Day(Plan { crowd: :festival, number: 29 }.growers())
+  run(edit day, closing_time - 3)
+  expect day.stage == :squeezing and not day.line.waiting.is_empty()
+  expect day.advice().bar.total() == 600 and day.advice().verdict is :squeeze(_)
+}
+
 test "an owner who empties just when advised has the console's own day" (plan: Plan) {
   var day = Day(plan.growers())
   while not day.is_over() {
