@@ -235,6 +235,13 @@ pub fn Day.move(edit self, id: Int, ahead_of: Int?) { @line.move(id, ahead_of) }
 pub fn Day.advice(self) -> Advice {
   claim identical(result, advise(@plant.readings(), @situation()))
 
+  // Nobody's juice is cut short for a line that will be gone before the press could be emptied.
+  claim if @stage == :squeezing
+      and @own_loads_to_come() == 0
+      and every grower in @line.waiting { grower.leaves_at <= @now + minutes(2) } {
+    result.bar.total() == 600
+  }
+
   // This is the only way to learn what a load has left to give.
   claim Load.drip never called
 

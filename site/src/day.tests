@@ -179,6 +179,39 @@ test "the day's last load isn't cut short for growers who can't be started" {
   expect day.advice().bar.total() == 600 and day.advice().verdict is :squeeze(_)
 }
 
+type Loads = Int where 1 <= it <= 3
+type Deadline = Int where 1 <= it <= 160
+
+// Whether anyone in line would get a turn, if every load were emptied as soon as it could be.
+fn could_serve_another(take day: Day) -> Bool {
+  while day.plant.batches.size == 1 and not day.line.waiting.is_empty() { day.step(:timer(0)) }
+  day.plant.batches.size > 1
+}
+
+test "the line raises the bar just when hurrying could serve someone in it" (
+  loads: Loads,
+  first: Deadline,
+  second: Deadline,
+) {
+  var day = Day([
+    grower_with(0, List.filled(loads, usual)),
+    grower_with(1, [usual], leaves_at: first),
+    grower_with(2, [usual], leaves_at: second),
+  ])
+
+  while day.plant.batches.size == 1 and not day.line.waiting.is_empty() {
+    var alone = copy day
+    for id in [1, 2] { alone.send_home(id) }
+    if could_serve_another(day) {
+      expect day.situation().loads_waiting == day.own_loads_to_come() + day.line.waiting.size
+    } else {
+      expect day.advice().bar == alone.advice().bar
+    }
+
+    day.step(:timer(20))
+  }
+}
+
 test "an owner who empties just when advised has the console's own day" (plan: Plan) {
   var day = Day(plan.growers())
   while not day.is_over() {
