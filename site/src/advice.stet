@@ -28,6 +28,9 @@ pub data Situation {
 
   // The next grower couldn't start anyway, since every tank is taken.
   is_next_blocked: Bool,
+
+  // No haste could give anyone in line a turn, so they're left out of the counts above.
+  is_line_too_late: Bool = false,
 }
 
 // The flow that a minute of squeezing has to beat, by the reason for each part.
@@ -36,7 +39,7 @@ pub data Bar { line: Milliliters = 0, pasteurizer: Milliliters = 0 }
 pub fn Bar.total(self) -> Int { trickle + @line + @pasteurizer }
 
 pub fn Situation.bar(self) -> Bar {
-  // Nobody's juice is cut short when that wouldn't start another load any sooner.
+  // Only the trickle is left when no load is waiting, or the next one has no tank.
   claim if @loads_waiting == 0 or @is_next_blocked { result.line + result.pasteurizer == 0 }
 
   // However long the line is, it can't ask more of a minute than the press has been making.

@@ -293,20 +293,41 @@ spec fn gauges(batch: Batch) -> (List<List<Milliliters>>, Int, Int, Int, Int) {
 }
 
 pub fn Day.situation(self) -> Situation {
-  // The whole line is counted, however long it is.
-  claim result.loads_waiting
-    == @own_loads_to_come() + @line.waiting.sum(grower => grower.loads.size)
-  claim result.growers_at_risk == @turns().count(turn => turn.is_too_late)
+  // The whole line is counted, however long it is, as long as anyone in it could still be served.
+  claim if any grower in @line.waiting { @soonest_turn() < grower.leaves_at } {
+    result.loads_waiting == @own_loads_to_come() + @line.waiting.sum(grower => grower.loads.size)
+      and result.growers_at_risk == @turns().count(turn => turn.is_too_late)
+  } else {
+    result.loads_waiting == @own_loads_to_come() and result.growers_at_risk == 0
+  }
+
   claim result.backlog == @plant.backlog()
   claim result.pace == @plant.juice() * 6 / (@working_ticks + minutes(2))
 
+  tickets = @line.tickets()
+  soonest = @soonest_turn()
+  is_in_reach = tickets.any(ticket => soonest < ticket.leaves_at)
   Situation {
     pace: @plant.juice() * ticks_per_minute / (@working_ticks + emptying_time),
-    loads_waiting: @own_loads_to_come() + @line.tickets().sum(ticket => ticket.loads),
-    growers_at_risk: @turns().count(turn => turn.is_too_late),
+    loads_waiting: @own_loads_to_come()
+      + (if is_in_reach { tickets.sum(ticket => ticket.loads) } else { 0 }),
+    growers_at_risk: if is_in_reach { @turns().count(turn => turn.is_too_late) } else { 0 },
     backlog: @plant.backlog(),
     is_next_blocked: @own_loads_to_come() == 0 and not @plant.has_free_tank(),
+    is_line_too_late: not is_in_reach and not tickets.is_empty(),
   }
+}
+
+// When the press would be free, if every load were emptied after its first tick of squeezing.
+fn Day.soonest_turn(self) -> Int {
+  this_load = match @stage {
+    :idle => 0
+    :loading(left) => left + 1 + emptying_time
+    :squeezing => (if @can_empty() { 0 } else { 1 }) + emptying_time
+    :emptying(left) => left
+  }
+
+  @now + this_load + @own_loads_to_come() * (changeover + 1)
 }
 
 // The latest grower's loads that haven't gone into the press yet.

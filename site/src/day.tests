@@ -234,7 +234,7 @@ test "over twenty days, the console makes more juice than any timer" {
 // README.md gives these counts, so change it when they change.
 test "the best timer for a day often beats the console, though no one timer does in all" {
   set_time_limit(120s)
-  (crowd, days_beaten) = each((Crowd.quiet, 28), (Crowd.busy, 8), (Crowd.festival, 11))
+  (crowd, days_beaten) = each((Crowd.quiet, 27), (Crowd.busy, 8), (Crowd.festival, 10))
   days = List.filled_by(40, index => Day(Plan { crowd, number: index + 101 }.growers()))
   by_console = days.map(day => finished(day, :console).plant.juice())
 

@@ -91,10 +91,17 @@ fn verdict_headline(advice: Advice, now: Int) -> Headline {
 }
 
 pub fn line_reason(situation: Situation) -> Text {
+  loads = "{situation.loads_waiting.with_noun("load", "loads")} waiting"
+  if situation.is_line_too_late {
+    return if situation.loads_waiting == 0 {
+      "too late for anyone in it"
+    } else {
+      "{loads}, too late for the rest"
+    }
+  }
+
   if situation.loads_waiting == 0 { return "no load is waiting" }
   if situation.is_next_blocked { return "no tank is free for the next" }
-
-  loads = "{situation.loads_waiting.with_noun("load", "loads")} waiting"
   if situation.growers_at_risk == 0 {
     loads
   } else {

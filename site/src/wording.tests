@@ -47,6 +47,19 @@ test "the reasons for the bar name what the console can see" {
   expect pasteurizer_reason(seen) == "dry in 4 min 50 s"
 }
 
+test "the console says when it's too late for the line" {
+  (loads, leaves_at, reason) = each(
+    (1, 32, "1 load waiting, 1 may leave"),
+    (1, 31, "too late for anyone in it"),
+    (2, 62, "1 load waiting, too late for the rest"),
+  )
+  day = Day([
+    grower_with(0, List.filled(loads, [900])),
+    grower_with(1, [[900]], leaves_at: leaves_at),
+  ])
+  expect line_reason(day.situation()) == reason
+}
+
 // A 92 L load with a half time of four and a half minutes, like the slowest soft McIntosh. It's
 // still giving 0.69 L a minute at twenty minutes.
 const slow: List<Milliliters> =

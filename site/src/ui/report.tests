@@ -34,7 +34,7 @@ test "the chart puts each way of running the day at its liters and its growers s
   expect tab.attribute(css(".timed", text: "5 min"), "transform") == "translate(227 81)"
 }
 
-// The console's own day ends at 15:18, with the owner's last grower still being served.
+// The console's own day ends at 15:20, with the owner's last grower still being served.
 test "Skip to closing finishes an owner's day that runs later than the console's" {
   tab = open_page("/?crowd=festival&day=3")
   tab.click("Send Tomas home")
@@ -51,7 +51,7 @@ test "on the clock, the report waits for whichever day ends later" {
   set_time_limit(120s)
   (name, clock, score, summary) = each(
     ("Nell", "15:49", "−66.6 L | 2,507.8 L", "2,507.8 L for 21 growers, and 5"),
-    ("Femi", "15:10", "−321.5 L | 2,252.9 L", "2,252.9 L for 20 growers, and 6"),
+    ("Femi", "15:11", "−310.4 L | 2,264.0 L", "2,264.0 L for 20 growers, and 6"),
   )
   tab = open_page("/?crowd=festival&day=82")
   tab.set_frame_rate(4)

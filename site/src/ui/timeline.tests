@@ -17,7 +17,7 @@ fn view_boxes(tab: BrowserTab) -> List<Text?> {
 // With the console alone, this day's last drop is bagged at tick 2,452, which is 15:48.
 test "the timeline grows past 15:30, to the end of whichever day runs later" {
   (name, owner_ends, length, three_o_clock, priya) =
-    each(("Nell", 2455, 2455, "87.98%", "85.25%"), ("Femi", 2221, 2452, "88.09%", "85.36%"))
+    each(("Nell", 2455, 2455, "87.98%", "85.25%"), ("Femi", 2231, 2452, "88.09%", "85.36%"))
   tab = open_page("/?crowd=festival&day=82")
   expect view_boxes(tab).all(box => box == "0 0 2340 30")
 
