@@ -1,4 +1,4 @@
-import test_tabs { BrowserTab, css }
+import test_tabs { BrowserTab, css, role, wait }
 import ../page_helpers { open_page, skip_to_closing, text_of }
 
 with test_tabs
@@ -36,4 +36,19 @@ test "the timeline grows past 15:30, to the end of whichever day runs later" {
   expect tab.attribute(css(".hours span:last-child"), "style") == "left: {three_o_clock};"
   expect tab.attribute(css(".lane:nth-child(1) [data-tip='Priya, 14:48']"), "style")
     == "left: {priya};"
+}
+
+test "the keyboard can find out whom the console sent home, and when" {
+  tab = open_page()
+  skip_to_closing(tab)
+
+  // The report's heading has the focus. Its two buttons come next, and then the owner's three
+  // marks.
+  for _ in 0..2 + 3 { tab.press("tab") }
+  for tip in ["Otto, 10:23", "Rosa, 10:43", "Jun, 10:45"] {
+    tab.press("tab")
+    wait(1s)
+    expect tab.texts(role(:tooltip)) == [tip]
+    expect tab.is_focused(css(".lane:nth-child(2) [data-tip='{tip}']"))
+  }
 }
