@@ -175,6 +175,15 @@ test "the page fits a phone, during the day and after it" {
   expect not tab.overflows_horizontally(css("html"))
 }
 
+test "the keyboard can reach everything that has a tooltip, during the day and after it" {
+  tab = open_page()
+  play_to_first_question(tab)
+  for button in ["Send Nell home", "Send home"] { tab.click(button) }
+  if each(false, true) { skip_to_closing(tab) }
+  expect tab.count(css("[data-tip]:not(button)")) > 0
+  expect tab.texts(css("[data-tip]:not(button):not([tabindex='0'])")) == []
+}
+
 test "no jumble of clicks and keys breaks the page" {
   set_time_limit(120s)
   tab = open_page()
