@@ -60,10 +60,14 @@ view Lane(label: Str, diary: Diary, length: Int) {
         }
       </svg>
       for departure in diary.day.line.sent_home key departure.grower.id {
+        tip = "{departure.grower.name}, {time_of_day(departure.at)}"
         <span
           class="cross mark"
+          role="img"
+          aria-label="Sent home: {tip}"
+          tabindex="0"
           style.left="{percent(departure.at, length)}%"
-          data-tip="{departure.grower.name}, {time_of_day(departure.at)}"
+          data-tip={tip}
         >
           "✕"
         </span>

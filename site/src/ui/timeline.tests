@@ -39,7 +39,9 @@ test "the timeline grows past 15:30, to the end of whichever day runs later" {
 }
 
 test "the keyboard can find out whom the console sent home, and when" {
+  // A scroll hides a tooltip until the focus comes back, so the timeline has to be in view.
   tab = open_page()
+  tab.resize(1280, 1200)
   skip_to_closing(tab)
 
   // The report's heading has the focus. Its two buttons come next, and then the owner's three
