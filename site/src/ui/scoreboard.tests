@@ -1,5 +1,7 @@
 import test_tabs { becomes_true, css }
-import ../page_helpers { open_page, play_to_first_question, text_of, wait_for_verdict }
+import ../page_helpers {
+  open_page, play_to_first_question, skip_to_closing, text_of, wait_for_verdict,
+}
 
 with test_tabs
 
@@ -40,4 +42,13 @@ test "a grower who's sent home counts against the owner, and not the console" {
   // That's tick 52 of the timeline's 2,340.
   expect (tab.attribute(css(".mark"), "style") else "").contains("2.22%")
   expect tab.count(css(".mark")) == 1
+}
+
+test "sending fewer growers home than the console shows as better" {
+  tab = open_page("/?crowd=busy&day=57")
+  tab.drag(css(".who strong", text: "Yusuf"), css(".at-press"))
+  skip_to_closing(tab)
+  expect text_of(tab, ".sent-home dd") == "1 | 1 fewer than the console alone"
+  expect text_of(tab, ".score.better") == "+35.9 L | 1" and tab.count(css(".score.worse")) == 0
+  expect text_of(tab, ".report h2") == "You beat the console"
 }
