@@ -41,8 +41,10 @@ pub type Day {
       == @invited.count(other => other == id)
   }
 
-  // Nobody waits past their deadline, and from 15:00 there's nobody left to start.
-  claim every grower in @line.waiting { @now < grower.leaves_at }
+  // Nobody is in line before they arrive or past their deadline, or goes home in the future. From
+  // 15:00 there's nobody left to start.
+  claim every grower in @line.waiting { grower.arrives_at <= @now < grower.leaves_at }
+  claim every departure in @line.sent_home { departure.at <= @now }
   claim if @now >= minutes(6 * 60) { is_deserted(@line) }
 
   claim if @stage is :loading(_) | :squeezing { @plant.has_apples() }

@@ -40,6 +40,15 @@ pub spec fn is_deserted(line: Line) -> Bool { line.expected.is_empty() and line.
 pub fn Line.catch_up(edit self, now: Ticks) {
   claim every id: Int { appearances(self, id) == appearances(old self, id) }
   claim every grower in @waiting { now < grower.leaves_at }
+
+  // A departure has its true time, so the rule about deadlines can't be met by writing a later one.
+  claim every departure in @sent_home[old @sent_home.size..] { departure.at == now }
+
+  // Nobody joins the line, where the console can see them, before they arrive.
+  claim if every grower in old @waiting { grower.arrives_at <= now } {
+    every grower in @waiting { grower.arrives_at <= now }
+  }
+
   claim if now >= closing_time { is_deserted(self) }
 
   while @expected.first() is some(next) and next.arrives_at <= now {
