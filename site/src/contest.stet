@@ -67,11 +67,36 @@ pub fn Contest.difference(self) -> Outcome {
 pub data TimedDay { key squeeze_minutes: Int, outcome: Outcome }
 
 // How the whole day would have gone with every load squeezed for the same time.
-pub fn timed_days(plan: Plan) -> List<TimedDay> {
-  morning = Day(plan.growers())
-  [2, 3, 5, 8, 12, 20].map(squeeze_minutes => {
-    var day = copy morning
-    while not day.is_over() { day.step(:timer(minutes(squeeze_minutes))) }
-    TimedDay { squeeze_minutes, outcome: outcome(day) }
+fn timed_outcome(plan: Plan, squeeze_minutes: Int) -> Outcome {
+  var day = Day(plan.growers())
+  while not day.is_over() { day.step(:timer(minutes(squeeze_minutes))) }
+  outcome(day)
+}
+
+pub data Timers { all: List<TimedDay>, best: TimedDay }
+
+pub fn try_timers(plan: Plan) -> Timers {
+  // Every timer is tried, and the best is one of them, with its own figures.
+  claim result.all.size == 20 and result.all.has(result.best)
+  claim every place, day in result.all {
+    day.squeeze_minutes == place + 1 and day.outcome == timed_outcome(plan, day.squeeze_minutes)
+  }
+
+  // None makes more liters than the best. A tie goes to the fewest sent home, then the shortest.
+  claim every day in result.all { day.outcome.juice <= result.best.outcome.juice }
+  claim every day in result.all {
+    if day.outcome.juice == result.best.outcome.juice {
+      (result.best.outcome.sent_home, result.best.squeeze_minutes)
+        <= (day.outcome.sent_home, day.squeeze_minutes)
+    }
+  }
+
+  all = List.filled_by(20, place => TimedDay {
+    squeeze_minutes: place + 1,
+    outcome: timed_outcome(plan, place + 1),
   })
+
+  best = all.min_by(day => (-day.outcome.juice, day.outcome.sent_home, day.squeeze_minutes))
+    else panic("there are twenty timers")
+  Timers { all, best }
 }

@@ -33,13 +33,14 @@ test "finishing runs both days to their own ends, whichever is later" {
 test "an owner who never empties the press has the twenty-minute timer's day" (plan: Plan) {
   var contest = Contest(plan)
   while not contest.is_over() { contest.step(:nothing) }
-  expect timed_days(plan).last()
+  expect try_timers(plan).all.last()
     == TimedDay { squeeze_minutes: 20, outcome: outcome(contest.owner.day) }
 }
 
 test "each of the report's timers squeezes for the time that it's labeled with" (plan: Plan) {
-  timed = timed_days(plan)
-  expect timed.map(day => day.squeeze_minutes) == [2, 3, 5, 8, 12, 20]
+  set_time_limit(120s)
+  timed = try_timers(plan).all
+  expect timed.map(day => day.squeeze_minutes) == List.filled_by(20, place => place + 1)
   for timer in timed {
     var day = Day(plan.growers())
     while not day.is_over() {
@@ -49,6 +50,13 @@ test "each of the report's timers squeezes for the time that it's labeled with" 
 
     expect timer.outcome == outcome(day)
   }
+}
+
+test "of two timers with the same liters, the best sends fewer home" {
+  timers = try_timers(Plan { crowd: :busy, number: 95 })
+  expect timers.all[5].outcome == Outcome { juice: 1_650_200, sent_home: 2 }
+  expect timers.best
+    == TimedDay { squeeze_minutes: 4, outcome: Outcome { juice: 1_650_200, sent_home: 0 } }
 }
 
 test "the console can be beaten, as the help says, by moving up whoever will leave soonest" {

@@ -1,5 +1,5 @@
-// How the day came out, beside the console's day and a few ways of going by the clock.
-import ../contest { Outcome, TimedDay, outcome, timed_days }
+// How the day came out, beside the console's day and the best way of going by the clock.
+import ../contest { Outcome, TimedDay, outcome, try_timers }
 import ../format { liters }
 import ../session
 import ../trade_off_plot { Plot, bottom, height, left, right, width }
@@ -8,7 +8,10 @@ import ../wording
 pub view Report() {
   live ours = outcome(session.today)
   live theirs = outcome(session.contest.console.day)
-  live timed = timed_days(session.contest.plan)
+  live timers = try_timers(session.contest.plan)
+  live best = @timers.best
+  live timed =
+    @timers.all.filter(day => day == @best or day.squeeze_minutes is 2 | 3 | 5 | 8 | 12 | 20)
   live served = session.today.plant.served
 
   <section class="panel report" aria-label="Closing report">
@@ -18,11 +21,9 @@ pub view Report() {
       <p class="summary">
         "You pressed {liters(@ours.juice)} for {@served.with_noun("grower", "growers")}, and {head_count(@ours.sent_home)} went home without juice."
       </p>
-      if @timed.max_by(day => day.outcome.juice) is some(best) {
-        <p class="best-timer muted">
-          "The gray dots squeeze every load for the same time. The best of them is {best.squeeze_minutes} minutes, with {liters(best.outcome.juice)} and {head_count(best.outcome.sent_home)} sent home."
-        </p>
-      }
+      <p class="best-timer muted">
+        "A timer squeezes every load for the same time, from 1 to 20 minutes. The best of all twenty is {@best.squeeze_minutes.with_noun("minute", "minutes")}, with {liters(@best.outcome.juice)} and {head_count(@best.outcome.sent_home)} sent home."
+      </p>
       <div class="row">
         <button class="primary" on.click={session.begin_day(session.contest.plan)}>
           "Play this day again"

@@ -26,12 +26,24 @@ test "the chart puts each way of running the day at its liters and its growers s
   expect text_of(tab, ".report h2") == "The console did better"
   expect text_of(tab, ".gained dd") == "−28.7 L | 1,810.4 L against its 1,839.1 L"
   expect text_of(tab, ".best-timer")
-    == "The gray dots squeeze every load for the same time. The best of them is 5 minutes, with 1,753.7 L and 4 sent home."
+    == "A timer squeezes every load for the same time, from 1 to 20 minutes. The best of all twenty is 4 minutes, with 1,770.0 L and 3 sent home."
 
   // The scales run from 800 to 2,000 liters, and from 0 to 13 growers.
   expect tab.attribute(css(".ours"), "transform") == "translate(196 68)"
   expect tab.attribute(css(".theirs"), "transform") == "translate(196 62)"
   expect tab.attribute(css(".timed", text: "5 min"), "transform") == "translate(227 81)"
+}
+
+test "the report names the best of all twenty timers, and the chart has it" {
+  (address, label, words) = each(
+    ("/?crowd=quiet&day=3", "11 min", "11 minutes, with 1,237.8 L and 1"),
+    ("/?crowd=busy&day=8", "4 min", "4 minutes, with 1,770.0 L and 3"),
+    ("/?crowd=busy&day=95", "4 min", "4 minutes, with 1,650.2 L and nobody"),
+  )
+  tab = open_page(address)
+  skip_to_closing(tab)
+  expect text_of(tab, ".best-timer").ends_with("The best of all twenty is {words} sent home.")
+  expect tab.texts(css(".report svg text")).has(label)
 }
 
 // The console's own day ends at 15:20, with the owner's last grower still being served.
