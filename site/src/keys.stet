@@ -1,6 +1,7 @@
 // The keyboard shortcuts. Space and the arrows are left to the buttons and the line.
 import widgets/shortcuts { Command, Listener }
-import ./session { Speed }
+import ./session
+import ./settings { Speed }
 
 pub type Shortcut = toggle_clock | empty | longer | speed(Speed) | help
 

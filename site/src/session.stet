@@ -1,21 +1,8 @@
 // The page's state: the day that's being played, and the clock that drives it.
 import router
-import ./apples { longest_squeeze }
-import ./contest { Contest }
-import ./day { Policy }
+import ./game { Game, Move, is_possible }
 import ./growers { Crowd, DayNumber, Grower, Plan }
-
-pub table Speed | label: Str | ticks_per_second: F64 {
-  normal        | "1×"       | 3.0
-  fast          | "4×"       | 12.0
-  fastest       | "16×"      | 48.0
-}
-
-pub table Control | label: Str | policy: Policy | hint: Str {
-  console         | "Console"  | :console       | "The console empties each load, unless you step in."
-  ask             | "Ask me"   | :console       | "The clock stops whenever the console would empty a load."
-  by_hand         | "By hand"  | :nothing       | "The console only advises. A forgotten load ends at 20 minutes."
-}
+import ./settings { Control, Speed }
 
 // The clock waits while one of these dialogs is open.
 pub type Prompt = send_home(Grower) | finish | new_day | help
@@ -25,12 +12,13 @@ const first_plan = Plan { crowd: :busy, number: 8 }
 // A hidden tab gets no frames, so a longer gap than this counts as a short one.
 const longest_frame_ms = 250.0
 
-pub var contest = Contest(plan_in_address())
+var game = Game(plan_in_address())
 pub var speed = Speed.normal
 pub var control = Control.console
 pub var prompt: Prompt? = none
 var is_playing = false
 
+pub live contest = @game.contest
 pub live today = @contest.owner.day
 pub live advice = @today.advice()
 pub live is_over = @contest.is_over()
@@ -41,11 +29,8 @@ pub live is_running = @is_playing and @prompt is none and not @is_asking and not
 // Nobody wants to watch an empty yard, so a lull passes at the top speed.
 live ticks_per_second = (if @today.is_quiet() { Speed.fastest } else { @speed }).ticks_per_second
 
-pub live can_empty = @today.can_empty()
-
-pub live can_extend = @today.stage == :squeezing
-  and @control != :by_hand
-  and @today.plant.readings().size < longest_squeeze
+pub live can_empty = is_possible(@contest, :empty)
+pub live can_extend = is_possible(@contest, :extend) and @control != :by_hand
 
 task run_clock {
   run while @is_running
@@ -60,7 +45,7 @@ task run_clock {
     // One frame may hold several ticks, and a question has to stop the clock between two of them.
     while seconds_owed >= 1.0 / @ticks_per_second and @is_running {
       seconds_owed -= 1.0 / @ticks_per_second
-      @contest.step(@control.policy)
+      play(:tick(@control))
     }
   }
 }
@@ -72,8 +57,10 @@ fn plan_in_address() -> Plan {
   Plan { crowd: crowd else first_plan.crowd, number: number else first_plan.number }
 }
 
+fn play(move: Move) { _ = @game.play(move) }
+
 pub fn begin_day(plan: Plan) {
-  @contest = Contest(plan)
+  @game = Game(plan)
   @is_playing = false
   close_prompt()
   router.replace("?crowd={plan.crowd.name}&day={plan.number}")
@@ -85,21 +72,21 @@ pub fn set_speed(chosen: Speed) { @speed = chosen }
 
 pub fn set_control(chosen: Control) { @control = chosen }
 
-pub fn empty_press() { @contest.owner.day.empty() }
+pub fn empty_press() { play(:empty) }
 
 pub fn squeeze_longer() {
-  if @can_extend { @contest.owner.day.extend() }
+  if @can_extend { play(:extend) }
 }
 
-pub fn move_grower(id: Int, ahead_of: Int?) { @contest.owner.day.move(id, ahead_of) }
+pub fn move_grower(id: Int, ahead_of: Int?) { play(:reorder(id, ahead_of)) }
 
 pub fn send_home(id: Int) {
-  @contest.owner.day.send_home(id)
+  play(:send_home(id))
   close_prompt()
 }
 
 pub fn finish_day() {
-  @contest.finish()
+  play(:finish)
   close_prompt()
 }
 

@@ -1,7 +1,8 @@
 // The press console: its advice, the reasons for it, and the owner's say.
 import ../advice { trickle }
 import ../format { duration, tenths }
-import ../session { Control }
+import ../session
+import ../settings { Control }
 import ../wording
 import ./flow_chart { FlowChart }
 

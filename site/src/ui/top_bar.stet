@@ -1,7 +1,8 @@
 // The page's title, the time of day, and the controls for the clock.
 import icons { Icon }
 import ../format
-import ../session { Speed }
+import ../session
+import ../settings { Speed }
 
 pub view TopBar() {
   live plan = session.contest.plan
