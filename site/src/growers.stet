@@ -1,4 +1,5 @@
 // The growers who will come on a day. The same plan always brings the same people and apples.
+import json { Json }
 import random { Rng }
 import ./apples { Load, Ripeness, Variety }
 import ./units { Ticks, minutes }
@@ -24,6 +25,9 @@ pub table Crowd | label: Str         | growers: Int {
 
 pub type DayNumber = Int where 1 <= it <= 9999, "Choose a day from 1 to 9999."
 pub data Plan { crowd: Crowd, number: DayNumber }
+
+pub Crowd is Json
+pub Plan is Json
 
 pub data Grower {
   key id: Int,

@@ -1,20 +1,23 @@
-// The page's state: the day that's being played, and the clock that drives it.
+// The page's state: the day that's being played, the clock that drives it, and the browser's copy.
 import router
 import ./game { Game, Move, is_possible }
 import ./growers { Crowd, DayNumber, Grower, Plan }
+import ./kept { Notice, first_plan }
 import ./settings { Control, Speed }
 
 // The clock waits while one of these dialogs is open.
 pub type Prompt = send_home(Grower) | finish | new_day | help
 
-const first_plan = Plan { crowd: :busy, number: 8 }
+const storage_key = "day"
 
 // A hidden tab gets no frames, so a longer gap than this counts as a short one.
 const longest_frame_ms = 250.0
 
-var game = Game(plan_in_address())
-pub var speed = Speed.normal
-pub var control = Control.console
+var opened = kept.opening(Storage.get(:local, storage_key), plan_in_address())
+var game = @opened.game
+pub var speed = @opened.speed
+pub var control = @opened.control
+pub var notice: Notice? = @opened.notice
 pub var prompt: Prompt? = none
 var is_playing = false
 
@@ -51,26 +54,62 @@ task run_clock {
 }
 
 // The address names the day, so that a friend who's sent the link gets the same growers.
-fn plan_in_address() -> Plan {
+fn plan_in_address() -> Plan? {
   crowd = Crowd.from_name(router.query("crowd") else "")
   number = DayNumber.of(router.query("day")?.to_int() else 0)
+  if crowd is none and number is none { return none }
   Plan { crowd: crowd else first_plan.crowd, number: number else first_plan.number }
 }
 
-fn play(move: Move) { _ = @game.play(move) }
+fn put_in_address(plan: Plan) { router.replace("?crowd={plan.crowd.name}&day={plan.number}") }
+
+task name_kept_day {
+  if @notice == :brought_back { put_in_address(@contest.plan) }
+}
+
+fn play(move: Move) {
+  if @game.play(move) {
+    @notice = none
+    keep_day()
+  }
+}
+
+fn keep_day() {
+  if Storage.set(:local, storage_key, kept.text_for(@game, @speed, @control)) { return }
+
+  // An older copy would come back as if it were the day that the owner left.
+  drop_kept_day()
+  @notice = :unsaved
+}
+
+// Choosing a setting isn't playing, so it mustn't replace another day, or another tab's moves.
+fn keep_settings() {
+  if Storage.get(:local, storage_key) is some(text) and kept.has_game(text, @game) { keep_day() }
+}
+
+// This only fails in a browser that allows no storage, where there's nothing to drop.
+fn drop_kept_day() { _ = Storage.set(:local, storage_key, none) }
 
 pub fn begin_day(plan: Plan) {
   @game = Game(plan)
   @is_playing = false
+  @notice = none
   close_prompt()
-  router.replace("?crowd={plan.crowd.name}&day={plan.number}")
+  drop_kept_day()
+  put_in_address(plan)
 }
 
 pub fn toggle_clock() { @is_playing = not @is_playing }
 
-pub fn set_speed(chosen: Speed) { @speed = chosen }
+pub fn set_speed(chosen: Speed) {
+  @speed = chosen
+  keep_settings()
+}
 
-pub fn set_control(chosen: Control) { @control = chosen }
+pub fn set_control(chosen: Control) {
+  @control = chosen
+  keep_settings()
+}
 
 pub fn empty_press() { play(:empty) }
 

@@ -6,6 +6,7 @@ import ./curve { fewest_readings }
 import ./day { Day, extension }
 import ./format { duration, liters }
 import ./growers { Grower, closing_time }
+import ./kept { Notice }
 import ./line { Reason }
 
 pub type Tone = calm | go | stop
@@ -129,6 +130,12 @@ pub table why_gone(reason: Reason) -> Str {
   :out_of_time => "couldn’t wait"
   :closing     => "still in line at closing"
   :owner       => "sent by you"
+}
+
+pub table about_keeping(notice: Notice) -> Str {
+  :brought_back => "Your day was kept."
+  :unreadable   => "Your day couldn’t be brought back."
+  :unsaved      => "The browser won’t save, so a reload will lose this day."
 }
 
 pub fn closing_verdict(difference: Outcome) -> Str {

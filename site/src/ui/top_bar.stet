@@ -3,6 +3,7 @@ import icons { Icon }
 import ../format
 import ../session
 import ../settings { Speed }
+import ../wording
 
 pub view TopBar() {
   live plan = session.contest.plan
@@ -12,6 +13,13 @@ pub view TopBar() {
       <h1>"A Day at the Press"</h1>
       <p>"{@plan.crowd.label}, day {@plan.number}"</p>
     </hgroup>
+    <p class="keeping" role="status">
+      if session.notice is some(notice) {
+        <span class={if notice == :brought_back { "badge success" } else { "badge warning" }}>
+          {wording.about_keeping(notice)}
+        </span>
+      }
+    </p>
     <div class="row">
       <p class="clock number">{format.time_of_day(session.today.now)}</p>
       <PlayButton/>

@@ -1,0 +1,64 @@
+import ./game { Move }
+
+type Step = wait(u8, Control) | empty | extend | reorder(u8, u8) | send_home(u8) | reload
+
+fn take_step(edit game: Game, step: Step) {
+  ids = game.contest.owner.day.line.waiting.map(grower => grower.id)
+  moves: List<Move> = match step {
+    :wait(ticks, control) => List.filled(ticks, Move.tick(control))
+    :empty => [:empty]
+    :extend => [:extend]
+    :reorder(from, to) => [:reorder(ids.get(from % 4) else from, ids.get(to % 4))]
+    :send_home(place) => [:send_home(ids.get(place % 4) else place)]
+    :reload => []
+  }
+
+  for move in moves { _ = game.play(move) }
+}
+
+test "reloads change nothing, wherever they come" (
+  plan: Plan,
+  steps: List<Step>,
+  speed: Speed,
+  control: Control,
+) {
+  set_time_limit(120s)
+  var steady = Game(plan), reloaded = Game(plan)
+  for step in steps + [Step.reload] {
+    take_step(edit steady, step)
+    take_step(edit reloaded, step)
+    if step == :reload {
+      opened = opening(text_for(reloaded, speed, control), none)
+      expect opened == Opening { game: steady, speed, control, notice: :brought_back }
+      reloaded = opened.game
+    }
+  }
+
+  expect steady.play(:finish) == reloaded.play(:finish)
+  expect opening(text_for(reloaded, speed, control), plan).game == steady
+}
+
+const sample = `{"plan":{"crowd":"busy","number":8},"speed":"fast","control":"ask","history":[{"move":{"tick":"ask"},"times":52},{"move":"extend","times":1},{"move":{"send_home":2},"times":1}]}`
+
+test "a day that this version kept goes on opening" {
+  day = opening(sample, none).game.contest.owner.day
+  expect (day.now, day.plant.juice(), day.overtime_left()) == (52, 56_698, 12)
+  expect day.line.sent_home.map(departure => departure.grower.name) == ["Nell"]
+}
+
+test "text that can't be read, or that breaks a rule, opens at 9:00" {
+  text: Text = each(
+    "",
+    "null",
+    "\{}",
+    sample.first_bytes(100),
+    sample.replace(`"number":8`, `"number":0`),
+    sample.replace("fast", "warp"),
+    sample.replace("52", "-1"),
+    sample.replace("52", "3"),
+    sample.replace("52", "9000000000000000"),
+    sample.replace(`"extend","times":1`, `"extend","times":9000000000000000`),
+    sample.replace(`"send_home":2`, `"send_home":0`),
+  )
+  expect opening(text, none) == Opening { game: Game(first_plan), notice: :unreadable }
+}
