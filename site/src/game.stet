@@ -18,6 +18,8 @@ pub type Move =
 pub data Run is Json { move: Move, times: Int } where times == 1 or (times > 1 and move is :tick(_))
 
 pub type Game { pub readonly contest: Contest, pub readonly history: List<Run> = [] }
+  // The history leaves nothing out: it leads to just this contest, down to the last drop.
+  claim identical(replayed(@contest.plan, @history), some(@contest))
 
 pub fn Game.new(plan: Plan) -> Game { Game { contest: Contest(plan) } }
 
@@ -44,6 +46,13 @@ fn apply(edit contest: Contest, move: Move) {
 
 // Returns false, and changes nothing, if the move isn't possible now.
 pub fn Game.play(edit self, move: Move) -> Bool {
+  claim result == is_possible(old @contest, move)
+  claim if result {
+    identical(some(@contest), after(old @contest, move))
+  } else {
+    identical(self, old self)
+  }
+
   if not is_possible(@contest, move) { return false }
 
   apply(edit @contest, move)
@@ -58,12 +67,64 @@ pub fn Game.play(edit self, move: Move) -> Bool {
 
 // Plays the moves from 9:00. There's no game if one of them couldn't have been made.
 pub fn replay(plan: Plan, history: [Run]) -> Game? {
-  var game = Game(plan)
-  for run in history {
-    for _ in 0..run.times {
-      if not game.play(run.move) { return none }
+  claim (result is none) == (replayed(plan, history) is none)
+  claim if result is some(game) { game.contest.plan == plan and game.history == history }
+
+  var contest = Contest(plan)
+  for place, run in history {
+    invariant contest.plan == plan and identical(replayed(plan, history[..place]), some(contest))
+
+    for count in 0..run.times {
+      invariant contest.plan == plan
+        and identical(repeated(replayed(plan, history[..place]), run.move, count), some(contest))
+
+      if not is_possible(contest, run.move) {
+        proof run_stays_impossible(replayed(plan, history[..place]), run.move, count + 1, run.times)
+        proof history_stays_impossible(plan, history, place + 1)
+        return none
+      }
+
+      apply(edit contest, run.move)
     }
   }
 
-  game
+  Game { contest, history }
+}
+
+// What a history means
+
+fn morning(plan: Plan) -> Contest? { Contest(plan) }
+
+fn after(contest: Contest, move: Move) -> Contest? {
+  if not is_possible(contest, move) { return none }
+  var next = copy contest
+  apply(edit next, move)
+  next
+}
+
+spec fn repeated(from: Contest?, move: Move, times: Int) -> Contest? {
+  if times <= 0 { from } else { after(try repeated(from, move, times - 1), move) }
+}
+
+pub spec fn replayed(plan: Plan, history: [Run]) -> Contest? {
+  last = history.last() else return morning(plan)
+  repeated(replayed(plan, history[..history.size - 1]), last.move, last.times)
+}
+
+proof fn run_stays_impossible(from: Contest?, move: Move, count: Int, times: Int) {
+  require 0 <= count <= times and repeated(from, move, count) is none
+  claim repeated(from, move, times) is none
+
+  if count < times { run_stays_impossible(from, move, count, times - 1) }
+}
+
+proof fn history_stays_impossible(plan: Plan, history: [Run], count: Int) {
+  require 0 <= count <= history.size and replayed(plan, history[..count]) is none
+  claim replayed(plan, history) is none
+
+  if count < history.size {
+    (earlier, last) = (history[..history.size - 1], history[history.size - 1])
+    history_stays_impossible(plan, earlier, count)
+    run_stays_impossible(none, last.move, 0, last.times)
+  }
 }

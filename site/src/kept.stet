@@ -1,7 +1,7 @@
 // What the browser keeps of a day. It has the moves and not their results, so a day that's brought
 // back was made by the same rules as any other, whatever was written here.
 import json { Json }
-import ./game { Game, Run, replay }
+import ./game { Game, Run, replay, replayed }
 import ./growers { Plan }
 import ./settings { Control, Speed }
 
@@ -33,6 +33,22 @@ pub fn has_game(text: Str, game: Game) -> Bool {
 
 // `named` is the day that the address names, if it names one.
 pub fn opening(stored: Text?, named: Plan?) -> Opening {
+  // The page never shows any day but the one that its address names.
+  claim if named is some(plan) { result.game.contest.plan == plan }
+
+  // A day that isn't brought back has had no moves, and text that's no day is always reported.
+  claim result.notice == :brought_back or result.game.history.is_empty()
+  claim if stored is some(text) and json.try_decode<Kept>(text) is none {
+    result.notice == :unreadable
+  }
+
+  // So is a history with an impossible move, unless the address asks for another day.
+  claim if stored is some(text)
+      and json.try_decode<Kept>(text) is some(kept)
+      and (named else kept.plan) == kept.plan {
+    (result.notice == :unreadable) == (replayed(kept.plan, kept.history) is none)
+  }
+
   morning = Game(named else first_plan)
   text = stored else return Opening { game: morning }
   kept = json.try_decode<Kept>(text) else return Opening { game: morning, notice: :unreadable }
@@ -40,4 +56,18 @@ pub fn opening(stored: Text?, named: Plan?) -> Opening {
 
   game = replay(kept.plan, kept.history) else return Opening { game: morning, notice: :unreadable }
   Opening { game, speed: kept.speed, control: kept.control, notice: :brought_back }
+}
+
+// Any game comes back just as it was, so any number of reloads leave the rest of its day the same.
+pub fn survives_a_reload(
+  game: Game,
+  speed: Speed,
+  control: Control,
+  is_named: Bool,
+) -> ProofOnly<Bool> {
+  claim result
+
+  named = if is_named { some(game.contest.plan) } else { none }
+  opened = opening(text_for(game, speed, control), named)
+  proof_only(identical(opened, Opening { game, speed, control, notice: :brought_back }))
 }
