@@ -1,4 +1,4 @@
-import test_tabs { BrowserTab, becomes_true, css, open_tab }
+import test_tabs { BoundingBox, BrowserTab, becomes_true, css, open_tab }
 
 pub fn open_page(address: Str = "/") -> BrowserTab {
   tab = open_tab(address)
@@ -32,4 +32,8 @@ pub fn play_to_question_at(tab: BrowserTab, time: Str) {
 pub fn skip_to_closing(tab: BrowserTab) {
   tab.click("Skip to closing")
   tab.click("Finish the day")
+}
+
+pub fn are_apart(boxes: [BoundingBox]) -> Bool {
+  boxes.all(box => boxes.count(other => other.overlaps(box)) == 1)
 }

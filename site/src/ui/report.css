@@ -11,16 +11,21 @@ text { fill: var(--muted-foreground); font-size: 12px; }
 .title { fill: var(--foreground); font-weight: 600; }
 
 .timers { fill: none; stroke: var(--input); stroke-width: 1.5; stroke-dasharray: 4 4; }
-.timed text { text-anchor: end; paint-order: stroke; stroke: var(--paper); stroke-width: 4; }
+.point text { dominant-baseline: central; paint-order: stroke; stroke: var(--paper); stroke-width: 4; stroke-linejoin: round; }
+.on-left { text-anchor: end; }
 .timed circle { fill: var(--input); }
-.theirs circle { fill: none; stroke: var(--success); stroke-width: 3; }
-.ours circle { fill: var(--primary-text); }
-:is(.ours, .theirs) text { font-size: 14px; font-weight: 700; paint-order: stroke; stroke: var(--paper); stroke-width: 4; }
-.theirs text { fill: var(--success); }
-.ours text { fill: var(--primary-text); }
 
+.theirs { color: var(--success); }
+.ours { color: var(--primary-text); }
+.best { color: var(--foreground); }
+.point line { stroke: currentColor; }
+.theirs circle { fill: none; stroke: currentColor; stroke-width: 2; }
+:is(.ours, .best) circle { fill: currentColor; }
+:is(.ours, .theirs, .best) text { fill: currentColor; font-size: 14px; font-weight: 700; }
+
+/* labels.stet leaves room for text of these sizes. */
 @media (width < 48rem) {
   .report { grid-template-columns: minmax(0, 1fr); padding: 1rem; }
   text { font-size: 16px; }
-  :is(.ours, .theirs) text { font-size: 18px; }
+  :is(.ours, .theirs, .best) text { font-size: 18px; }
 }

@@ -1,8 +1,8 @@
 // How the day came out, beside the console's day and the best way of going by the clock.
-import ../contest { Outcome, TimedDay, outcome, try_timers }
+import ../contest { outcome, try_timers }
 import ../format { liters }
 import ../session
-import ../trade_off_plot { Plot, bottom, height, left, right, width }
+import ../trade_off_plot { Chart, Mark, Plot, bottom, height, left, right, width }
 import ../wording
 
 pub view Report() {
@@ -10,8 +10,6 @@ pub view Report() {
   live theirs = outcome(session.contest.console.day)
   live timers = try_timers(session.contest.plan)
   live best = @timers.best
-  live timed =
-    @timers.all.filter(day => day == @best or day.squeeze_minutes is 2 | 3 | 5 | 8 | 12 | 20)
   live served = session.today.plant.served
 
   <section class="panel report" aria-label="Closing report">
@@ -31,7 +29,7 @@ pub view Report() {
         <button on.click={session.begin_day(session.contest.plan.next())}>"Next day"</button>
       </div>
     </div>
-    <TradeOff ours={@ours} theirs={@theirs} timed={@timed}/>
+    <TradeOff chart={Chart(@ours, @theirs, @timers)}/>
   </section>
 }
 
@@ -39,42 +37,29 @@ fn head_count(count: Int) -> Text {
   if count == 0 { "nobody" } else { "{count}" }
 }
 
-view TradeOff(ours: Outcome, theirs: Outcome, timed: List<TimedDay>) {
-  live plot = Plot(timed.map(day => day.outcome) + [ours, theirs])
-  live points = timed.map(day => "{@plot.x(day.outcome.sent_home)},{@plot.y(day.outcome.juice)}")
-
+view TradeOff(chart: Chart) {
   <svg
     viewBox="0 0 {width} {height}"
     role="img"
     aria-label="Liters pressed against growers sent home"
   >
-    <Axes plot={@plot}/>
-    <polyline class="timers" points={@points.join(" ")}/>
-    for day in timed {
-      <g class="timed" transform={place(@plot, day.outcome)}>
-        <circle r="4"/>
-        <text x="-12" y="4">"{day.squeeze_minutes} min"</text>
-      </g>
-    }
-    <g class="theirs" transform={place(@plot, theirs)}>
-      <circle r="9"/>
-      if ours != theirs {
-        <text x="13" y={if theirs.juice > ours.juice { -6 } else { 16 }}>
-          "Console"
-        </text>
-      }
-    </g>
-    <g class="ours" transform={place(@plot, ours)}>
-      <circle r="6"/>
-      <text x="13" y={if theirs.juice > ours.juice { 16 } else { -6 }}>
-        if ours == theirs { "You and the console" } else { "You" }
-      </text>
-    </g>
+    <Axes plot={chart.plot}/>
+    <polyline class="timers" points={chart.timer_dots().map(dot => "{dot.x},{dot.y}").join(" ")}/>
+    for place, mark in chart.marks key place { <Point mark={mark}/> }
   </svg>
 }
 
-fn place(plot: Plot, point: Outcome) -> Text {
-  "translate({plot.x(point.sent_home)} {plot.y(point.juice)})"
+view Point(mark: Mark) {
+  <g class="point {mark.kind.name}" transform="translate({mark.dot.x} {mark.dot.y})">
+    if mark.label is some(label) {
+      (x, y) = (label.x - mark.dot.x, label.y - mark.dot.y)
+      if label.is_far { <line x2={x} y2={y}/> }
+      <text x={x} y={y} class.on-left={label.is_on_left}>{label.text}</text>
+    }
+
+    // Half of the console's ring is outside its circle.
+    <circle r={if mark.kind == :theirs { mark.dot.radius - 1 } else { mark.dot.radius }}/>
+  </g>
 }
 
 view Axes(plot: Plot) {
@@ -82,9 +67,9 @@ view Axes(plot: Plot) {
     <line x1={left} x2={right} y1={plot.y(juice)} y2={plot.y(juice)}/>
     <text class="liters" x={left - 8} y={plot.y(juice) + 4}>{(juice / 1000).with_commas()}</text>
   }
-  for count in 0..=plot.most_sent_home by 2 {
+  for count in plot.count_marks() {
     <text class="count" x={plot.x(count)} y={bottom + 17}>"{count}"</text>
   }
-  <text class="title" x="12" y="11">"Liters pressed"</text>
-  <text class="title count" x={(left + right) / 2} y={bottom + 36}>"Growers sent home"</text>
+  <text class="title" x="12" y="15">"Liters pressed"</text>
+  <text class="title count" x={(left + right) / 2} y={bottom + 39}>"Growers sent home"</text>
 }

@@ -1,5 +1,5 @@
 import test_tabs { BrowserTab, becomes_true, css }
-import ../page_helpers { open_page, skip_to_closing, text_of }
+import ../page_helpers { are_apart, open_page, play_to_first_question, skip_to_closing, text_of }
 
 with test_tabs
 
@@ -28,10 +28,12 @@ test "the chart puts each way of running the day at its liters and its growers s
   expect text_of(tab, ".best-timer")
     == "A timer squeezes every load for the same time, from 1 to 20 minutes. The best of all twenty is 4 minutes, with 1,770.0 L and 3 sent home."
 
-  // The scales run from 800 to 2,000 liters, and from 0 to 13 growers.
-  expect tab.attribute(css(".ours"), "transform") == "translate(196 68)"
-  expect tab.attribute(css(".theirs"), "transform") == "translate(196 62)"
-  expect tab.attribute(css(".timed", text: "5 min"), "transform") == "translate(227 81)"
+  // The scales run from 800 to 2,000 liters, and from 0 to 14 growers.
+  expect text_of(tab, ".report .count:not(.title)") == "0 | 2 | 4 | 6 | 8 | 10 | 12 | 14"
+  expect tab.attribute(css(".ours"), "transform") == "translate(190 78)"
+  expect tab.attribute(css(".theirs"), "transform") == "translate(190 72)"
+  expect tab.attribute(css(".best"), "transform") == "translate(190 87)"
+  expect tab.attribute(css(".timed", text: "20 min"), "transform") == "translate(471 250)"
 }
 
 test "the report names the best of all twenty timers, and the chart has it" {
@@ -43,7 +45,44 @@ test "the report names the best of all twenty timers, and the chart has it" {
   tab = open_page(address)
   skip_to_closing(tab)
   expect text_of(tab, ".best-timer").ends_with("The best of all twenty is {words} sent home.")
-  expect tab.texts(css(".report svg text")).has(label)
+  expect text_of(tab, ".report .best") == label
+}
+
+test "a timer that beats the console has its dot above the console's" {
+  tab = open_page("/?crowd=quiet&day=3")
+  skip_to_closing(tab)
+  (best, theirs) = (tab.bounding_box(css(".best circle")), tab.bounding_box(css(".theirs circle")))
+  expect best.y + best.height / 2.0 < theirs.y + theirs.height / 2.0
+}
+
+fn expect_labels_apart(tab: BrowserTab) {
+  for window_width in [1366, 390] {
+    tab.resize(window_width, 900)
+    labels = tab.bounding_boxes(css(".report svg text"))
+    expect are_apart(labels)
+    for dot in tab.bounding_boxes(css(".report circle")) {
+      expect not labels.any(label => label.overlaps(dot))
+    }
+  }
+}
+
+test "when the results are close, no label covers another label or a dot" {
+  tab = open_page()
+  play_to_first_question(tab)
+  tab.click("Pause")
+  tab.click("2 min longer")
+  tab.drag(css(".who strong", text: "Nell"), css(".at-press"))
+  skip_to_closing(tab)
+  expect text_of(tab, ".gained .score") == "+4.2 L"
+  expect text_of(tab, ".point:not(.timed)") == "Console | You | 4 min"
+  expect_labels_apart(tab)
+}
+
+test "the labels keep apart on a day that's left to the console" {
+  tab = open_page(each("/?crowd=quiet&day=3", "/?crowd=busy&day=95", "/?crowd=festival&day=82"))
+  skip_to_closing(tab)
+  expect text_of(tab, ".ours") == "You and the console"
+  expect_labels_apart(tab)
 }
 
 // The console's own day ends at 15:20, with the owner's last grower still being served.
