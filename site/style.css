@@ -32,6 +32,9 @@ p, h2, h3 { margin: 0; }
 h2, h3 { font-family: var(--font-heading); }
 h2 { font-size: 1.25rem; }
 
+/* One cross's tooltip mustn't keep the pointer from the next cross. */
+body:has(.mark:hover) [role="tooltip"] { pointer-events: none; }
+
 .desk { display: grid; grid-template-columns: 19rem minmax(0, 1fr) 15rem; gap: 0.75rem; }
 .desk > .line { grid-area: 1 / 1; }
 .desk > .report { grid-column: span 2; }

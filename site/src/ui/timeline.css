@@ -13,8 +13,11 @@
 .lane { display: grid; grid-template-columns: var(--label-width) minmax(0, 1fr); align-items: end; }
 .lane small { display: block; color: var(--muted-foreground); line-height: 1.1; }
 
-.track { position: relative; padding-top: 1rem; }
-.mark { position: absolute; top: 0; translate: -50% 0; cursor: default; }
+.track { position: relative; }
+
+/* A mark's size is cross_size, in timeline.stet. */
+.mark { position: absolute; bottom: 30px; width: 16px; height: 16px; font-size: 14px; line-height: 16px; text-align: center; translate: -50% 0; cursor: default; }
+
 svg { display: block; width: 100%; height: 30px; border-radius: 4px; background: var(--page); }
 path { stroke: var(--color); }
 .press { stroke-width: 18; }

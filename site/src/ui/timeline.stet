@@ -1,15 +1,28 @@
 // How the press and the pasteurizer have spent the day, for the owner and for the console alone.
+import browser
 import ../diary { Diary, PressWork, Span }
 import ../format { duration, time_of_day }
 import ../growers { closing_time }
 import ../heater { Activity }
 import ../session
+import ../stacking
 import ../units { minutes }
 
+// The width and height of a cross, in pixels.
+const cross_size = 16
+
 pub view Timeline() {
+  var track_width = 1
   live contest = session.contest
   live length =
     max(closing_time + minutes(30), max(@contest.owner.day.now, @contest.console.day.now))
+
+  // Crosses that are fewer ticks apart than this would touch.
+  live gap = ((cross_size + 1) * @length).ceil_div(@track_width)
+
+  fn measure(element: HTMLElement) {
+    ResizeObserver(_ => @track_width = max(element.client_width, 1)).observe(element)
+  }
 
   <section class="panel timeline" aria-label="Timeline">
     <header>
@@ -24,9 +37,9 @@ pub view Timeline() {
       </ul>
     </header>
     <div class="lanes">
-      <Lane label="Your day" diary={@contest.owner} length={@length}/>
-      <Lane label="Console alone" diary={@contest.console} length={@length}/>
-      <div class="hours number">
+      <Lane label="Your day" diary={@contest.owner} length={@length} gap={@gap}/>
+      <Lane label="Console alone" diary={@contest.console} length={@length} gap={@gap}/>
+      <div class="hours number" on.mount={measure(element)}>
         for tick in 0..=closing_time by minutes(60) {
           <span style.left="{percent(tick, @length)}%">{time_of_day(tick)}</span>
         }
@@ -42,10 +55,12 @@ fn strokes<T: Equal + Copy>(spans: [Span<T>], kind: T, y: Int) -> Text {
   spans.filter(span => span.spent == kind).map(span => "M{span.from} {y}h{span.ticks}").join("")
 }
 
-view Lane(label: Str, diary: Diary, length: Int) {
+view Lane(label: Str, diary: Diary, length: Int, gap: Int) {
+  live rows = stacking.rows(diary.day.line.sent_home.map(departure => Int(departure.at)), gap)
+
   <div class="lane">
     <p><strong>{label}</strong><small>"{duration(diary.reheating_ticks())} reheating"</small></p>
-    <div class="track">
+    <div class="track" style.padding-top="{((@rows.max() else 0) + 1) * cross_size}px">
       <svg
         viewBox="0 0 {length} 30"
         preserveAspectRatio="none"
@@ -59,7 +74,7 @@ view Lane(label: Str, diary: Diary, length: Int) {
           <path class="heater {activity.name}" d={strokes(diary.heater, activity, 25)}/>
         }
       </svg>
-      for departure in diary.day.line.sent_home key departure.grower.id {
+      for place, departure in diary.day.line.sent_home key departure.grower.id {
         tip = "{departure.grower.name}, {time_of_day(departure.at)}"
         <span
           class="cross mark"
@@ -67,7 +82,9 @@ view Lane(label: Str, diary: Diary, length: Int) {
           aria-label="Sent home: {tip}"
           tabindex="0"
           style.left="{percent(departure.at, length)}%"
+          style.margin-bottom="{@rows[place] * cross_size}px"
           data-tip={tip}
+          data-tip-side="right"
         >
           "✕"
         </span>

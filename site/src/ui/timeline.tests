@@ -1,5 +1,5 @@
 import test_tabs { BrowserTab, css, role, wait }
-import ../page_helpers { open_page, skip_to_closing, text_of }
+import ../page_helpers { are_apart, open_page, skip_to_closing, text_of }
 
 with test_tabs
 
@@ -35,7 +35,7 @@ test "the timeline grows past 15:30, to the end of whichever day runs later" {
   expect text_of(tab, ".hours span") == "9:00 | 10:00 | 11:00 | 12:00 | 13:00 | 14:00 | 15:00"
   expect tab.attribute(css(".hours span:last-child"), "style") == "left: {three_o_clock};"
   expect tab.attribute(css(".lane:nth-child(1) [data-tip='Priya, 14:48']"), "style")
-    == "left: {priya};"
+    == "left: {priya}; margin-bottom: 0px;"
 }
 
 test "the keyboard can find out whom the console sent home, and when" {
@@ -52,5 +52,37 @@ test "the keyboard can find out whom the console sent home, and when" {
     wait(1s)
     expect tab.texts(role(:tooltip)) == [tip]
     expect tab.is_focused(css(".lane:nth-child(2) [data-tip='{tip}']"))
+  }
+}
+
+// Rosa leaves at 10:43 and Jun at 10:45 in the console's day. The owner sends two home at 9:00.
+test "crosses that are close together keep apart, and the pointer can go from one to the next" {
+  tab = open_page()
+  tab.resize(each(1366, 390), 2400)
+  for button in ["Send Priya home", "Send home", "Send Nell home", "Send home"] {
+    tab.click(button)
+  }
+
+  skip_to_closing(tab)
+  expect are_apart(tab.bounding_boxes(css(".mark, .lane strong, .lane svg")))
+
+  for (lane, tip) in [
+    (1, "Priya, 9:00"), (1, "Nell, 9:00"), (1, "Priya, 9:00"),
+    (2, "Rosa, 10:43"), (2, "Jun, 10:45"), (2, "Rosa, 10:43"),
+  ] {
+    tab.point_at(css(".lane:nth-child({lane}) [data-tip='{tip}']"), 8.0, 8.0)
+    wait(1s)
+    expect tab.texts(role(:tooltip)) == [tip]
+  }
+}
+
+test "the crosses are stacked again when the window changes" {
+  tab = open_page("/?crowd=festival&day=458")
+  skip_to_closing(tab)
+  for width in [1366, 700, 390, 320] {
+    tab.resize(width, 900)
+    wait(1s)
+    crosses = tab.bounding_boxes(css(".mark"))
+    expect crosses.size >= 10 and are_apart(crosses)
   }
 }
