@@ -2,7 +2,7 @@ import test_tabs { becomes_true, css }
 import ../contest { Contest }
 import ../format { degrees, duration, liters }
 import ../growers { Plan }
-import ../page_helpers { open_page, skip_to_closing, text_of }
+import ../page_helpers { are_apart, open_page, skip_to_closing, text_of }
 import ../wording
 
 with test_tabs
@@ -66,4 +66,17 @@ test "at closing, every receipt is its own grower's, and everyone else has a tim
     "Priya at 14:48, couldn’t wait",
     "Rosa at 15:00, still in line at closing",
   ]
+}
+
+test "on a phone, a receipt has the same figures in four rows" {
+  tab = open_page()
+  tab.resize(1366, 2400)
+  skip_to_closing(tab)
+  figures = tab.texts(css(".ledger tbody td"))
+
+  tab.resize(390, 4000)
+  expect tab.texts(css(".ledger tbody td")) == figures and figures.size == 19 * 9
+  expect tab.bounding_boxes(css(".ledger tbody tr")).all(receipt => receipt.height <= 4.0 * 26.0)
+  expect are_apart(tab.bounding_boxes(css(".ledger tbody td")))
+  expect tab.bounding_box(css(".page")).height < 4000.0
 }

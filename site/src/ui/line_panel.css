@@ -12,5 +12,9 @@ small { display: block; color: var(--muted-foreground); font-size: 0.78rem; line
 .at-risk .times { color: var(--destructive); font-weight: 600; }
 
 @media (width < 40rem) {
-  .rows { flex: none; height: 17rem; }
+  .rows { flex: none; min-height: 0; max-height: 17rem; }
+  .nobody { padding-block: 0.5rem; }
+
+  /* An empty list keeps room for a drop, and there's nobody to drop. */
+  .rows:has(.nobody) :global(*) { min-height: 0; }
 }

@@ -67,3 +67,18 @@ test "a grower whose turn will come too late is flagged, and then leaves" {
   expect becomes_true(1m, () => text_of(tab, ".figure.leaving") == "Ines")
   expect text_of(tab, ".clock") == "10:04" and not tab.is_visible("Send Ines home")
 }
+
+test "on a phone, the panel is only as tall as the line" {
+  tab = open_page()
+  tab.resize(390, 800)
+  for name in ["Priya", "Nell"] {
+    (room, last) =
+      (tab.bounding_box(css(".line .rows")), tab.bounding_box(css(".waiting", showing: "Nell")))
+    expect (room.y + room.height).is_near(last.y + last.height, 24.0)
+    for button in ["Send {name} home", "Send home"] { tab.click(button) }
+    wait(1s)
+  }
+
+  expect tab.is_visible("Nobody is waiting just now.")
+  expect tab.bounding_box(css(".line .rows")).height < 60.0
+}

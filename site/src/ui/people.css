@@ -22,6 +22,10 @@ text { fill: light-dark(#3b2c1c, #fff6e3); font-size: 11.5px; font-weight: 600; 
 .slats { stroke: #8a6032; }
 .apples { stroke-width: 7; stroke-linecap: round; }
 
+@media (width < 40rem) {
+  text { display: none; }
+}
+
 @media (prefers-reduced-motion: reduce) {
   .figure { transition: none; animation: none; }
 }

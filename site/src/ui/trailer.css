@@ -43,6 +43,12 @@ text { fill: #3b2c1c; font-size: 11.5px; font-weight: 600; font-variant-numeric:
 
 :global(.stopped) .stream, :global(.stopped) .flame { animation-play-state: paused; }
 
+/* A phone only has room to say, in letters that can be read, what the pasteurizer is doing. */
+@media (width < 40rem) {
+  text:not(.heat) { display: none; }
+  .heat { font-size: 26px; paint-order: stroke; stroke: light-dark(#fff6e3, #3b2c1c); stroke-width: 6; stroke-linejoin: round; }
+}
+
 @media (prefers-reduced-motion: reduce) {
   .stream, .flame { animation: none; }
 }

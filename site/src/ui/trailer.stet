@@ -58,7 +58,7 @@ view Pipes(day: Day) {
       <path class="stream hot" d={bagging_pipe}/>
     } else {
       <path class="stream cool" d={return_pipe(batch.tank)}/>
-      <text class="note" x="900" y="34">"too cool: going around again"</text>
+      <text class="note heat" x="900" y="34">"too cool: going around again"</text>
     }
   }
   <circle class="valve" cx="982" cy="112" r="7"/>
@@ -160,7 +160,7 @@ view Pasteurizer(heater: Heater, is_off: Bool) {
     <path class="thermometer" d="M946 126V184"/>
     <path class="mercury" d="M946 184V{mercury_y(heater.temperature) + 2}"/>
     <path class="safe-mark" d="M940 {mercury_y(safe_temperature) + 2}h12"/>
-    <text class="note" x="914" y="243">
+    <text class="note heat" x="914" y="243">
       "Pasteurizer: {if is_off { "off" } else { heater.activity().name }}"
     </text>
   </g>

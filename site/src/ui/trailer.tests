@@ -48,3 +48,12 @@ test "cool juice is drawn going back to the tank that it came from" {
   // Two growers have been served, so the bags that show are hers: 57.2 of her 64.2 L so far.
   expect text_of(tab, ".stack") == "Ximena: 11 bags"
 }
+
+test "on a phone, the picture only has labels that are large enough to read" {
+  tab = open_page()
+  tab.resize(390, 800)
+  tab.click("Start")
+  wait(10s)
+  expect text_of(tab, ".scene text") == "too cool: going around again | Pasteurizer: reheating"
+  expect tab.bounding_boxes(css(".scene text")).all(label => label.height >= 12.0)
+}
