@@ -177,3 +177,20 @@ test "a save that fails leaves no older copy to pass for the day, and a later on
   tab.reload()
   expect text_of(tab, ".hint") == "On your word, this load has 4 min to run past the advice."
 }
+
+test "a long day that's reloaded again and again on the clock still matches the console" {
+  set_time_limit(120s)
+  tab = open_page("/?crowd=festival&day=82")
+  tab.set_frame_rate(4)
+  tab.click("16×")
+  for _ in 0..6 {
+    tab.press("p")
+    wait(10s)
+    shown = text_of(tab, ".clock, .desk, .timeline, .totals")
+    tab.reload()
+    expect text_of(tab, ".clock, .desk, .timeline, .totals") == shown
+  }
+
+  expect text_of(tab, ".clock, .report h2") == "15:48 | You matched the console"
+  expect text_of(tab, ".summary").starts_with("You pressed 2,574.4 L")
+}
