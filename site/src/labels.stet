@@ -31,9 +31,13 @@ pub fn Label.area(self) -> Area {
 
 // The places in the frame where the label would cover nothing that's taken, nearest first.
 pub fn free_places(text: Str, dot: Dot, frame: Area, taken: [Area]) -> List<Label> {
-  claim every label in result { every area in taken { not label.area().overlaps(area) } }
+  claim every label in result {
+    every area in taken { not label.area().overlaps(area) }
+  }
 
-  places(text, dot, frame.bottom - frame.top).filter(label => frame.holds(label.area()) and not taken.any(area => label.area().overlaps(area)))
+  places(text, dot, frame.bottom - frame.top).filter(
+    label => frame.holds(label.area()) and not taken.any(area => label.area().overlaps(area))
+  )
 }
 
 fn places(text: Str, dot: Dot, reach: Int) -> List<Label> {
