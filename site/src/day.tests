@@ -294,3 +294,32 @@ test "everyone who's served gets some juice, however hasty the owner is" (plan: 
 
   expect day.plant.served > 0 and day.plant.batches.all(batch => batch.bagged() > 0)
 }
+
+// A number that changes with any tick's advice or turns, any reading, and who went home when.
+fn fingerprint(plan: Plan) -> Int {
+  var day = Day(plan.growers()), numbers = List<Int>()
+  while not day.is_over() {
+    if day.now % 200 == 0 and day.line.waiting.last()?.id is some(id) {
+      day.move(id, day.line.waiting.first()?.id)
+    }
+
+    if day.now % 700 == 350 and day.line.waiting.first()?.id is some(id) { day.send_home(id) }
+    numbers.extend([day.advice().bar.total(), day.turns().sum(turn => turn.at), day.plant.juice()])
+    day.step(if day.now / 300 % 3 == 1 { :nothing } else { :console })
+  }
+
+  numbers.extend(day.line.sent_home.map(departure => departure.grower.id * 10_000 + departure.at))
+  var mixed = 0
+  for number in numbers { mixed = (mixed * 31 + number) % 1_000_000_007 }
+  mixed
+}
+
+// These sums come from the version before there were bookings. Its kept days depend on them.
+test "a day without bookings plays exactly as it always has" {
+  (crowd, sum) = each(
+    (Crowd.quiet, 14_133_294_105),
+    (Crowd.busy, 12_313_533_701),
+    (Crowd.festival, 14_824_925_636),
+  )
+  expect List.filled_by(30, index => fingerprint(Plan { crowd, number: index + 1 })).sum() == sum
+}
