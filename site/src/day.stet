@@ -35,14 +35,14 @@ pub type Day {
   // The id of everyone who comes today, which only the claims use.
   invited: List<Int>,
 }
-  // No grower is lost or repeated. Each is still to come, in line, gone home, or has a batch.
+  // No grower is lost or repeated. Each is still to come, in line, away, gone home, or has a batch.
   claim every id: Int {
     appearances(@line, id) + @plant.batches.count(batch => batch.grower.id == id)
       == @invited.count(other => other == id)
   }
 
-  // Nobody is in line before they arrive or past their deadline, or goes home in the future. From
-  // 15:00 there's nobody left to start.
+  // Nobody without a booking is in line before they arrive, past their deadline or from 15:00 on.
+  // Nobody goes home in the future.
   claim every grower in @line.waiting { grower.arrives_at <= @now < grower.leaves_at }
   claim every departure in @line.sent_home { departure.at <= @now }
   claim if @now >= minutes(6 * 60) { is_deserted(@line) }
@@ -81,7 +81,7 @@ pub fn Day.is_over(self) -> Bool {
     }
   }
 
-  @now >= closing_time and @is_quiet()
+  @now >= closing_time and @is_quiet() and @line.promises_left() == 0
 }
 
 // There's nothing to press, bag or decide until someone arrives.
@@ -113,9 +113,12 @@ pub fn Day.step(edit self, policy: Policy) {
     every place, batch in old @plant.batches { @plant.batches[place].bagged() == batch.bagged() }
   }
 
-  // Nobody is sent home in the owner's name, or started at 15:00 or later.
-  claim Line.send_home never called
-  claim if @now >= minutes(6 * 60) { @plant.batches.size == old @plant.batches.size }
+  // Nobody is sent home or booked in the owner's name. From 15:00, only booked growers are started.
+  claim Line.send_home never called and Line.book never called
+  claim if @now >= minutes(6 * 60) {
+    @plant.batches.size + @line.promises_left()
+      == old @plant.batches.size + old @line.promises_left()
+  }
 
   // Every tick brings the end of the day nearer, whoever is in charge.
   claim terminates
@@ -166,7 +169,7 @@ fn Overtime.add(edit self, juice: Int) {
 fn Day.call_growers(edit self) {
   if @stage != :idle { return }
 
-  if not @plant.has_apples() and @plant.has_free_tank() and @line.call_next() is some(grower) {
+  if not @plant.has_apples() and @plant.has_free_tank() and @line.call_next(@now) is some(grower) {
     @plant.admit(grower)
   }
 
@@ -231,6 +234,10 @@ pub fn Day.extend(edit self) {
 pub fn Day.send_home(edit self, id: Int) { @line.send_home(id, @now) }
 
 pub fn Day.move(edit self, id: Int, ahead_of: Int?) { @line.move(id, ahead_of) }
+
+pub fn Day.can_book(self, id: Int, at: Ticks) -> Bool { @line.can_book(id, at, @now) }
+
+pub fn Day.book(edit self, id: Int, at: Ticks) { @line.book(id, at, @now) }
 
 // What the console sees
 
@@ -359,9 +366,13 @@ pub fn Day.turns(self) -> List<Turn> {
 
 // Why the day ends
 
-// First the clock runs down, then the press's work, and then the pasteurizer's.
+// First the clock and the bookings run down, then the press's work, and then the pasteurizer's.
 pub spec fn work_left(day: Day) -> (Int, Int, Int) {
-  (max(closing_time - day.now, 0), pressing_left(day), bagging_left(day.plant))
+  (
+    max(closing_time - day.now, 0) + day.line.promises_left(),
+    pressing_left(day),
+    bagging_left(day.plant),
+  )
 }
 
 // This is at least the ticks that the latest grower still needs. No load takes 200.

@@ -1,4 +1,6 @@
-// The line of growers: who is waiting, who is still to come, and who went home with their apples.
+// The line of growers: who is waiting, who is booked or still to come, and who went home with their
+// apples.
+import ./bookings { Booking, Slot }
 import ./growers { Grower, closing_time }
 import ./units { Ticks, minutes }
 
@@ -17,7 +19,12 @@ pub data Turn { key id: Int, at: Ticks, is_too_late: Bool }
 pub type Line {
   // This is private, since the console can't know who hasn't arrived yet.
   expected: List<Grower>,
+
+  // Those in line who have no booking. They stand behind any booked growers who are back.
   pub readonly waiting: List<Grower> = [],
+
+  // All of the day's bookings, soonest first. One stays here after its grower has been started.
+  pub readonly bookings: List<Booking> = [],
   pub readonly sent_home: List<Departure> = [],
 }
   // Only the owner can send a grower home before their deadline.
@@ -31,6 +38,7 @@ pub fn Line.new(growers: [Grower]) -> Line { Line { expected: growers } }
 pub spec fn appearances(line: Line, id: Int) -> Int {
   line.expected.count(grower => grower.id == id)
     + line.waiting.count(grower => grower.id == id)
+    + line.bookings.count(booking => booking.grower.id == id and booking.started_at is none)
     + line.sent_home.count(departure => departure.grower.id == id)
 }
 
@@ -61,14 +69,34 @@ pub fn Line.catch_up(edit self, now: Ticks) {
   }
 }
 
-pub fn Line.call_next(edit self) -> Grower? {
-  claim result == old @waiting.first()
+pub fn Line.call_next(edit self, now: Ticks) -> Grower? {
+  claim result == (old @back(now).first()?.grower else old @waiting.first())
   claim every id: Int {
     appearances(self, id) + (if result?.id == id { 1 } else { 0 }) == appearances(old self, id)
   }
 
+  if @bookings.find_where(booking => booking.slot().is_back(now)) is some(place) {
+    @bookings[place].started_at = now
+    return @bookings[place].grower
+  }
+
   if @waiting.is_empty() { return none }
   @waiting.remove(0)
+}
+
+pub fn Line.can_book(self, id: Int, at: Ticks, now: Ticks) -> Bool {
+  place = @place_of(id) else return false
+  Slot { at, loads: @waiting[place].loads.size }.is_free(@slots(), now)
+}
+
+// This does nothing unless the grower is waiting without a booking, and the time is free.
+pub fn Line.book(edit self, id: Int, at: Ticks, now: Ticks) {
+  claim every other: Int { appearances(self, other) == appearances(old self, other) }
+
+  if not @can_book(id, at, now) { return }
+  grower = @waiting.remove(@place_of(id) else panic("only a waiting grower can be booked"))
+  place = @bookings.find_where(other => other.at > at) else @bookings.size
+  @bookings.insert(place, Booking { grower, made_at: now, at })
 }
 
 // The grower may have left, or been called, since the owner saw them. Then this does nothing.
@@ -82,17 +110,39 @@ pub fn Line.send_home(edit self, id: Int, now: Ticks) {
   @sent_home.push(Departure { grower: @waiting.remove(place), at: now, reason: :owner })
 }
 
-// Puts a grower just ahead of another, or at the back if there's no such grower.
+// Puts a grower just ahead of another, or at the back if there's no such grower. Nobody gets ahead
+// of a booked grower, so a move there ends just behind them all.
 pub fn Line.move(edit self, id: Int, ahead_of: Int?) {
   claim every other: Int { appearances(self, other) == appearances(old self, other) }
 
   if ahead_of == id { return }
   place = @place_of(id) else return
   moved = @waiting.remove(place)
-  @waiting.insert(@waiting.find_where(grower => grower.id == ahead_of) else @waiting.size, moved)
+  is_ahead_of_booked = @bookings.any(booking => booking.grower.id == ahead_of)
+  otherwise = if is_ahead_of_booked { 0 } else { @waiting.size }
+  @waiting.insert(@waiting.find_where(grower => grower.id == ahead_of) else otherwise, moved)
 }
 
 fn Line.place_of(self, id: Int) -> Size? { @waiting.find_where(grower => grower.id == id) }
+
+// The booked growers who have rejoined the line, at its head.
+pub fn Line.back(self, now: Ticks) -> List<Booking> {
+  @bookings.filter(booking => booking.slot().is_back(now))
+}
+
+pub fn Line.away(self, now: Ticks) -> List<Booking> {
+  @bookings.filter(booking => now < booking.at)
+}
+
+// Everyone who is standing in line, from the front.
+pub fn Line.in_order(self, now: Ticks) -> List<Grower> {
+  @back(now).map(booking => booking.grower) + @waiting
+}
+
+// How many booked growers haven't been started yet.
+pub fn Line.promises_left(self) -> Int { @bookings.count(booking => booking.started_at is none) }
+
+pub fn Line.slots(self) -> List<Slot> { @bookings.map(booking => booking.slot()) }
 
 pub fn Line.tickets(self) -> List<Ticket> {
   @waiting.map(grower => Ticket {

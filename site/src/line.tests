@@ -23,9 +23,9 @@ test "growers join when they arrive, and leave when their time is up" {
   line.catch_up(162)
   expect ids(line) == [0, 2]
 
-  expect line.call_next()?.id == 0
+  expect line.call_next(162)?.id == 0
   line.catch_up(closing_time)
-  expect line.call_next() is none
+  expect line.call_next(closing_time) is none
   expect departures(line) == [(1, 162, :out_of_time), (2, closing_time, :closing)]
 }
 
@@ -66,7 +66,7 @@ test "a long line agrees with a plain list, whatever the owner does" (changes: L
         order.retain(other => other != id)
       }
       :call_next => {
-        expect line.call_next()?.id == order.first()
+        expect line.call_next(0)?.id == order.first()
         if not order.is_empty() { _ = order.remove(0) }
       }
     }

@@ -36,9 +36,11 @@ pub fn headline(day: Day, advice: Advice) -> Headline {
 fn idle_headline(day: Day) -> Headline {
   if day.is_over() {
     Headline { title: "Closed for the day", detail: "Every tank is empty." }
+  } else if not day.line.in_order(day.now).is_empty() {
+    Headline { title: "Waiting for a tank", detail: "Each tank still has someone else’s juice." }
   } else if day.now >= closing_time {
     Headline { title: "Closing up", detail: "The last of the juice is being bagged." }
-  } else if day.line.waiting.is_empty() {
+  } else {
     Headline {
       title: "Waiting for a grower",
       detail: if day.is_quiet() {
@@ -47,8 +49,6 @@ fn idle_headline(day: Day) -> Headline {
         "Nobody is in line."
       },
     }
-  } else {
-    Headline { title: "Waiting for a tank", detail: "Each tank still has someone else’s juice." }
   }
 }
 

@@ -33,6 +33,14 @@ test "an idle press says what it's waiting for" {
   expect title_after(last_minute, closing_time + 40) == "Closing up"
 }
 
+test "a booked grower who needs a tank is waiting for one, even after 15:00" {
+  flood: List<List<Milliliters>> = [[400_000]]
+  late = List.filled_by(3, id => grower_with(id + 2, flood, arrives_at: minutes(328)))
+  var day = Day([grower_with(0, flood), grower_with(1, flood)] + late)
+  day.book(1, minutes(345))
+  expect title_after(day, each(minutes(350), minutes(361))) == "Waiting for a tank"
+}
+
 test "the reasons for the bar name what the console can see" {
   seen = Situation {
     pace: 0,

@@ -1,0 +1,27 @@
+// The times that growers have been promised, and the times that are still free to promise.
+import ./growers { Grower, closing_time }
+import ./units { Ticks, minutes }
+
+// Bookings start on a quarter hour, and hold one for each load.
+const quarter_hour = minutes(15)
+const least_notice = minutes(30)
+
+pub data Booking { grower: Grower, made_at: Ticks, at: Ticks, started_at: Ticks? = none }
+
+// All that the console is told about a booking.
+pub data Slot { at: Ticks, loads: Size, is_started: Bool = false }
+
+pub fn Booking.slot(self) -> Slot {
+  Slot { at: @at, loads: @grower.loads.size, is_started: @started_at is not none }
+}
+
+pub fn Slot.is_back(self, now: Ticks) -> Bool { @at <= now and not @is_started }
+
+fn Slot.ends_at(self) -> Int { @at + @loads * quarter_hour }
+
+// Whether this slot could be booked now, beside those that the day already has.
+pub fn Slot.is_free(self, taken: [Slot], now: Ticks) -> Bool {
+  @at % quarter_hour == 0
+    and now + least_notice <= @at <= closing_time - @loads * quarter_hour
+    and taken.all(other => other.ends_at() <= @at or @ends_at() <= other.at)
+}
