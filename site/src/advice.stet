@@ -23,6 +23,9 @@ pub data Situation {
   loads_waiting: Size,
   growers_at_risk: Size,
 
+  // The booked growers who are back, and haven't been started.
+  kept_waiting: Size = 0,
+
   // How long the pasteurizer can run on the juice that's in the tanks.
   backlog: Ticks,
 
@@ -48,15 +51,16 @@ pub fn Situation.bar(self) -> Bar {
   // The pasteurizer only has a say when it would run dry, and asks for at most 0.7 L a minute.
   claim result.pasteurizer <= (if @backlog < minutes(5) { 700 } else { 0 })
 
-  // Every load and every grower at risk counts, until the line asks for the whole pace.
+  // Every load counts, and every grower at risk or kept waiting, until they ask for the whole pace.
   claim if @loads_waiting > 0 and not @is_next_blocked {
-    percent = min(12 * @loads_waiting + 25 * @growers_at_risk, 100)
+    percent = min(12 * @loads_waiting + 25 * @growers_at_risk + 25 * @kept_waiting, 100)
     result.line == max(@pace - 600, 0) * percent / 100 / 100 * 100
   }
 
   if @loads_waiting == 0 or @is_next_blocked { return Bar {} }
 
-  urgency = @loads_waiting * percent_per_load + @growers_at_risk * percent_per_grower_at_risk
+  urgency = @loads_waiting * percent_per_load
+    + (@growers_at_risk + @kept_waiting) * percent_per_grower_at_risk
   starved_ticks = max(changeover - @backlog, 0)
   Bar {
     line: whole_tenths(max(@pace - trickle, 0) * min(urgency, 100) / 100),
@@ -67,7 +71,7 @@ pub fn Situation.bar(self) -> Bar {
 // A longer line or a hungrier pasteurizer never makes the console more patient.
 pub proof fn pressure_never_lowers_the_bar(calm: Situation, rushed: Situation) {
   require calm.pace == rushed.pace and calm.is_next_blocked == rushed.is_next_blocked
-  require calm.loads_waiting <= rushed.loads_waiting
+  require calm.loads_waiting <= rushed.loads_waiting and calm.kept_waiting <= rushed.kept_waiting
   require calm.growers_at_risk <= rushed.growers_at_risk and calm.backlog >= rushed.backlog
   claim calm.bar().line <= rushed.bar().line
   claim calm.bar().pasteurizer <= rushed.bar().pasteurizer

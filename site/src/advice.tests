@@ -29,6 +29,7 @@ test "with nobody waiting, it squeezes down to a trickle" {
 test "the line raises the bar, up to the day's pace" {
   expect Situation { ..alone, loads_waiting: 2 }.bar() == Bar { line: 1200 }
   expect Situation { ..alone, loads_waiting: 2, growers_at_risk: 1 }.bar() == Bar { line: 2400 }
+  expect Situation { ..alone, loads_waiting: 2, kept_waiting: 1 }.bar() == Bar { line: 2400 }
 
   // The flow is 5.6 L a minute after 18.8 ticks.
   crowded = Situation { ..alone, loads_waiting: 30 }

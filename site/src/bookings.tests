@@ -93,6 +93,17 @@ test "a booked grower outlasts their deadline, and waits for a tank even past 15
   expect day.is_over() and day.plant.served == 5 and day.line.sent_home.is_empty()
 }
 
+test "a grower who's away adds nothing to the bar, and one who's back brings the line in reach" {
+  // The press can't be free before 9:40, and grower 2 leaves at 9:35.
+  var day = day_of([4, 2, 1], leaves_at: minutes(35))
+  day.book(1, minutes(30))
+  (now, counts) = each((minutes(30) - 1, (2, 0, 0)), (minutes(30), (1 + 2 + 1, 1, 1)))
+  run_to(edit day, now)
+  seen = day.situation()
+  expect (seen.loads_waiting, seen.growers_at_risk, seen.kept_waiting) == counts
+  expect seen.is_line_too_late == (now < minutes(30))
+}
+
 type Meddling = wait(u8, Control) | empty | book(u8, u8) | send_home(u8) | move(u8, u8)
 
 // Takes a tick, and checks whoever it starts against a plain record of what was promised.

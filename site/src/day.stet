@@ -2,6 +2,7 @@
 import ./advice { Advice, Situation, advise, changeover, emptying_time, loading_time }
 import ./apples { Load, longest_squeeze, time_left_after }
 import ./batch { Batch }
+import ./bookings { Booking }
 import ./growers { Grower, closing_time }
 import ./line { Line, Turn, appearances, is_deserted, usual_load_time }
 import ./plant { Plant, bagging_left }
@@ -247,6 +248,7 @@ pub fn Day.advice(self) -> Advice {
   // Nobody's juice is cut short for a line that will be gone before the press could be emptied.
   claim if @stage == :squeezing
       and @own_loads_to_come() == 0
+      and @line.back(@now).is_empty()
       and every grower in @line.waiting { grower.leaves_at <= @now + minutes(2) } {
     result.bar.total() == 600
   }
@@ -293,9 +295,17 @@ spec fn look_alike(one: Day, other: Day) -> Bool {
     }
     and one.line.waiting.size == other.line.waiting.size
     and every place, grower in one.line.waiting { told(grower) == told(other.line.waiting[place]) }
+    and one.line.bookings.size == other.line.bookings.size
+    and every place, booking in one.line.bookings {
+      promised(booking) == promised(other.line.bookings[place])
+    }
 }
 
 spec fn told(grower: Grower) -> (Int, Int, Int) { (grower.id, grower.loads.size, grower.leaves_at) }
+
+spec fn promised(booking: Booking) -> (Int, Int, Bool) {
+  (booking.at, booking.grower.loads.size, booking.started_at is none)
+}
 
 spec fn gauges(batch: Batch) -> (List<List<Milliliters>>, Int, Int, Int, Int) {
   (batch.meter, batch.loads_done, batch.in_tank, batch.bags, batch.remainder)
@@ -303,8 +313,15 @@ spec fn gauges(batch: Batch) -> (List<List<Milliliters>>, Int, Int, Int, Int) {
 
 pub fn Day.situation(self) -> Situation {
   // The whole line is counted, however long it is, as long as anyone in it could still be served.
-  claim if any grower in @line.waiting { @soonest_turn() < grower.leaves_at } {
-    result.loads_waiting == @own_loads_to_come() + @line.waiting.sum(grower => grower.loads.size)
+  // A booked grower who's back always can be, and one who's away isn't in it.
+  spec returned =
+    @line.bookings.filter(booking => booking.at <= @now and booking.started_at is none)
+  claim result.kept_waiting == returned.size
+  claim if returned.size > 0 or any grower in @line.waiting { @soonest_turn() < grower.leaves_at } {
+    result.loads_waiting
+        == @own_loads_to_come()
+          + returned.sum(booking => booking.grower.loads.size)
+          + @line.waiting.sum(grower => grower.loads.size)
       and result.growers_at_risk == @turns().count(turn => turn.is_too_late)
   } else {
     result.loads_waiting == @own_loads_to_come() and result.growers_at_risk == 0
@@ -315,12 +332,15 @@ pub fn Day.situation(self) -> Situation {
 
   tickets = @line.tickets()
   soonest = @soonest_turn()
-  is_in_reach = tickets.any(ticket => soonest < ticket.leaves_at)
+  back = @line.slots().filter(slot => slot.is_back(@now))
+  is_in_reach = not back.is_empty() or tickets.any(ticket => soonest < ticket.leaves_at)
   Situation {
     pace: @plant.juice() * ticks_per_minute / (@working_ticks + emptying_time),
     loads_waiting: @own_loads_to_come()
+      + back.sum(slot => slot.loads)
       + (if is_in_reach { tickets.sum(ticket => ticket.loads) } else { 0 }),
     growers_at_risk: if is_in_reach { @turns().count(turn => turn.is_too_late) } else { 0 },
+    kept_waiting: back.size,
     backlog: @plant.backlog(),
     is_next_blocked: @own_loads_to_come() == 0 and not @plant.has_free_tank(),
     is_line_too_late: not is_in_reach and not tickets.is_empty(),
@@ -345,15 +365,19 @@ pub fn Day.own_loads_to_come(self) -> Int {
   if @stage is :loading(_) | :squeezing { loads_left - 1 } else { loads_left }
 }
 
-// When each waiting grower's turn should come, if every load takes the usual time.
+// When the turn of each grower without a booking should come, if every load takes the usual time.
 pub fn Day.turns(self) -> List<Turn> {
-  // Everyone in line has a turn, and is at risk just if it's no earlier than their own deadline.
+  // Each of them has a turn, and is at risk just if it's no earlier than their own deadline.
   claim result.size == @line.waiting.size
   claim every place, grower in @line.waiting {
     result[place].id == grower.id
       and result[place].is_too_late == (result[place].at >= grower.leaves_at)
   }
 
+  line.turns(@line.tickets(), @line.slots(), @press_free_at())
+}
+
+fn Day.press_free_at(self) -> Ticks {
   this_load = match @stage {
     :idle => 0
     :loading(left) => usual_load_time - loading_time + left
@@ -361,7 +385,7 @@ pub fn Day.turns(self) -> List<Turn> {
     :emptying(left) => left
   }
 
-  line.turns(@line.tickets(), @now + this_load + @own_loads_to_come() * usual_load_time)
+  @now + this_load + @own_loads_to_come() * usual_load_time
 }
 
 // Why the day ends

@@ -153,24 +153,49 @@ pub fn Line.tickets(self) -> List<Ticket> {
 }
 
 // Someone whose turn would come too late will have gone by then, so they hold nobody up.
-pub fn turns(tickets: [Ticket], press_free_at: Ticks) -> List<Turn> {
+pub fn turns(tickets: [Ticket], slots: [Slot], press_free_at: Ticks) -> List<Turn> {
   claim result.size == tickets.size
   claim every place, turn in result {
     turn.id == tickets[place].id and turn.is_too_late == (turn.at >= tickets[place].leaves_at)
   }
 
-  claim if result.first() is some(first) { first.at == press_free_at }
+  // Each turn follows the one ahead of it, and every booking whose time has come by then.
+  claim if result.first() is some(first) { first.at == press_free_at + booked_by(first.at, slots) }
   claim every place in 1..result.size {
     (ahead, loads) = (result[place - 1], tickets[place - 1].loads)
-    result[place].at == ahead.at + (if ahead.is_too_late { 0 } else { loads * minutes(11) })
+    result[place].at
+      == ahead.at
+        + (if ahead.is_too_late { 0 } else { loads * minutes(11) })
+        + (booked_by(result[place].at, slots) - booked_by(ahead.at, slots))
   }
 
-  var found = List<Turn>(), at = press_free_at
+  var found = List<Turn>(), without_bookings = press_free_at
   for ticket in tickets {
+    at = behind_bookings(without_bookings, slots)
     is_too_late = at >= ticket.leaves_at
     found.push(Turn { id: ticket.id, at, is_too_late })
-    if not is_too_late { at += ticket.loads * usual_load_time }
+    if not is_too_late { without_bookings += ticket.loads * usual_load_time }
   }
 
   found
+}
+
+// Puts a turn off for each booking that it would come at or after. The slots are soonest first.
+fn behind_bookings(turn: Ticks, slots: [Slot]) -> Ticks {
+  var at = turn
+  for slot in slots {
+    if slot.at > at { break }
+    if not slot.is_started { at += slot.loads * usual_load_time }
+  }
+
+  at
+}
+
+// The press's time that's still owed to the bookings for this time or earlier.
+spec fn booked_by(time: Int, slots: [Slot]) -> Int {
+  slots.sum(slot => if slot.at <= time and not slot.is_started {
+    slot.loads * minutes(11)
+  } else {
+    0
+  })
 }

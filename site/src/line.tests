@@ -78,8 +78,51 @@ test "a long line agrees with a plain list, whatever the owner does" (changes: L
 test "a grower who will have left holds nobody up" {
   var line = sample()
   line.catch_up(5)
-  expect turns(line.tickets(), 29).map(turn => (turn.at, turn.is_too_late))
+  expect turns(line.tickets(), [], 29).map(turn => (turn.at, turn.is_too_late))
     == [(29, false), (161, false), (359, false)]
-  expect turns(line.tickets(), 30).map(turn => (turn.at, turn.is_too_late))
+  expect turns(line.tickets(), [], 30).map(turn => (turn.at, turn.is_too_late))
     == [(30, false), (162, true), (162, false)]
+}
+
+test "a booking goes ahead of a turn at its time, but not of one that's a tick sooner" {
+  tickets = List.filled_by(3, id => Ticket { id, loads: 1, leaves_at: closing_time })
+  slots = [
+    Slot { at: 0, loads: 1, is_started: true },
+    Slot { at: 180, loads: 2 },
+    Slot { at: 360, loads: 1 },
+  ]
+  expect turns(tickets, slots, 113).map(turn => turn.at) == [113, 179, 443]
+  expect turns(tickets, slots, 114).map(turn => turn.at) == [114, 312, 444]
+}
+
+type Loads = Int where 1 <= it <= 3
+
+// Runs the press a grower at a time, giving it to the earliest booking whose time has come.
+fn plain_turns(tickets: [Ticket], slots: [Slot], press_free_at: Int) -> List<(Int, Bool)> {
+  var owed = slots.filter(slot => not slot.is_started), found = List<(Int, Bool)>()
+  var clock = press_free_at
+  while tickets.get(found.size) is some(ticket) {
+    if owed.find_where(slot => slot.at <= clock) is some(place) {
+      clock += owed.remove(place).loads * 66
+    } else {
+      found.push((clock, clock >= ticket.leaves_at))
+      if clock < ticket.leaves_at { clock += ticket.loads * 66 }
+    }
+  }
+
+  found
+}
+
+test "the turns agree with running the press a grower at a time" (
+  growers: List<(Loads, u8)>,
+  booked: List<(Loads, u8, Bool)>,
+  press_free_at: u8,
+) {
+  tickets =
+    growers.map(((loads, patience)) => Ticket { id: 0, loads, leaves_at: Int(patience) * 6 })
+  slots = booked
+    .map(((loads, quarter, is_started)) => Slot { at: Int(quarter % 24) * 90, loads, is_started })
+    .sorted_by(slot => slot.at)
+  expect turns(tickets, slots, press_free_at).map(turn => (Int(turn.at), turn.is_too_late))
+    == plain_turns(tickets, slots, press_free_at)
 }

@@ -102,11 +102,19 @@ pub fn line_reason(situation: Situation) -> Text {
   }
 
   if situation.loads_waiting == 0 { return "no load is waiting" }
-  if situation.is_next_blocked { return "no tank is free for the next" }
-  if situation.growers_at_risk == 0 {
+
+  reason: Text = if situation.is_next_blocked {
+    "no tank is free for the next"
+  } else if situation.growers_at_risk == 0 {
     loads
   } else {
     "{loads}, {situation.growers_at_risk} may leave"
+  }
+
+  if situation.kept_waiting == 0 {
+    reason
+  } else {
+    "{reason}, {situation.kept_waiting} kept waiting"
   }
 }
 

@@ -52,6 +52,10 @@ test "the reasons for the bar name what the console can see" {
 
   expect line_reason(seen) == "5 loads waiting, 2 may leave"
   expect line_reason(Situation { ..seen, is_next_blocked: true }) == "no tank is free for the next"
+  expect line_reason(Situation { ..seen, kept_waiting: 1 })
+    == "5 loads waiting, 2 may leave, 1 kept waiting"
+  expect line_reason(Situation { ..seen, kept_waiting: 1, is_next_blocked: true })
+    == "no tank is free for the next, 1 kept waiting"
   expect pasteurizer_reason(seen) == "dry in 4 min 50 s"
 }
 
