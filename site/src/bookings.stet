@@ -25,3 +25,9 @@ pub fn Slot.is_free(self, taken: [Slot], now: Ticks) -> Bool {
     and now + least_notice <= @at <= closing_time - @loads * quarter_hour
     and taken.all(other => other.ends_at() <= @at or @ends_at() <= other.at)
 }
+
+// Each slot that a grower with this many loads could be given now, soonest first.
+pub fn free_slots(loads: Size, taken: [Slot], now: Ticks) -> List<Slot> {
+  List.filled_by(closing_time / quarter_hour + 1, quarter => Slot { at: quarter * quarter_hour, loads })
+    .filter(slot => slot.is_free(taken, now))
+}

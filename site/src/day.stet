@@ -5,6 +5,7 @@ import ./batch { Batch }
 import ./bookings { Booking }
 import ./growers { Grower, closing_time }
 import ./line { Line, Turn, appearances, is_deserted, usual_load_time }
+import ./offers { Offer, offers_for }
 import ./plant { Plant, bagging_left }
 import ./units { Milliliters, Ticks, minutes, ticks_per_minute }
 
@@ -375,6 +376,11 @@ pub fn Day.turns(self) -> List<Turn> {
   }
 
   line.turns(@line.tickets(), @line.slots(), @press_free_at())
+}
+
+// The times at which this waiting grower could be told to come back.
+pub fn Day.offers(self, id: Int) -> List<Offer> {
+  offers_for(id, @line.tickets(), @line.slots(), @now, @press_free_at())
 }
 
 fn Day.press_free_at(self) -> Ticks {

@@ -1,0 +1,33 @@
+// The times at which a waiting grower could come back, and whom each would put at risk. These are
+// worked out from tickets and slots alone, which say nothing about what's inside any apple.
+import ./bookings { Slot, free_slots }
+import ./line { Ticket, turns }
+import ./units { Ticks }
+
+// `at_risk` has the ids of those who aren't likely to give up now, but would be with this booking.
+pub data Offer { key at: Ticks, at_risk: List<Int> }
+
+pub fn offers_for(
+  id: Int,
+  tickets: [Ticket],
+  slots: [Slot],
+  now: Ticks,
+  press_free_at: Ticks,
+) -> List<Offer> {
+  ticket = tickets.first_where(ticket => ticket.id == id) else return []
+  others = tickets.filter(other => other.id != id)
+  already_at_risk = too_late(tickets, slots, press_free_at)
+  free_slots(ticket.loads, slots, now).map(slot => {
+    with_booking = (slots + [slot]).sorted_by(each_slot => each_slot.at)
+    at_risk = too_late(others, with_booking, press_free_at)
+    Offer { at: slot.at, at_risk: at_risk.filter(other => not already_at_risk.has(other)) }
+  })
+}
+
+fn too_late(tickets: [Ticket], slots: [Slot], press_free_at: Ticks) -> List<Int> {
+  turns(tickets, slots, press_free_at).filter(turn => turn.is_too_late).map(turn => turn.id)
+}
+
+pub fn suggestion(offers: [Offer]) -> Offer? {
+  offers.min_by(offer => (offer.at_risk.size, offer.at))
+}
