@@ -4,6 +4,7 @@ import ./apples { longest_squeeze }
 import ./contest { Contest }
 import ./growers { Plan }
 import ./settings { Control }
+import ./units { Ticks }
 
 // Everything that can change a day.
 pub type Move =
@@ -13,6 +14,7 @@ pub type Move =
   | reorder(id: Int, ahead_of: Int?)
   | send_home(id: Int)
   | finish
+  | book(id: Int, at: Ticks)
 
 // Only ticks are counted, since they run out when the day ends. So no count can keep a replay busy.
 pub data Run is Json { move: Move, times: Int } where times == 1 or (times > 1 and move is :tick(_))
@@ -30,6 +32,7 @@ pub fn is_possible(contest: Contest, move: Move) -> Bool {
     :empty => day.can_empty()
     :extend => day.stage == :squeezing and day.plant.readings().size < longest_squeeze
     :reorder(id, _) | :send_home(id) => day.line.waiting.any(grower => grower.id == id)
+    :book(id, at) => day.can_book(id, at)
   }
 }
 
@@ -41,6 +44,7 @@ fn apply(edit contest: Contest, move: Move) {
     :reorder(id, ahead_of) => contest.owner.day.move(id, ahead_of)
     :send_home(id) => contest.owner.day.send_home(id)
     :finish => contest.finish()
+    :book(id, at) => contest.owner.day.book(id, at)
   }
 }
 

@@ -24,6 +24,16 @@ test "a history with a move that couldn't have been made is refused" {
     [once(:send_home(1)), once(:send_home(1))],
     [once(:reorder(-1, 1))],
     [once(:finish), once(:finish)],
+    [once(:book(0, 180))],
+    [once(:book(21, 180))],
+    [once(:book(1, 90))],
+    [once(:book(1, 181))],
+    [once(:book(1, Int.max_value() / 90 * 90))],
+    [once(:book(2, 1980))],
+    [once(:book(2, 180)), once(:book(1, 360))],
+    [once(:book(1, 180)), once(:book(1, 360))],
+    [once(:book(1, 180)), once(:send_home(1))],
+    [once(:book(1, 180)), once(:reorder(1, none))],
   ]
   for history in histories { expect replay(busy_day, history) is none }
 }

@@ -1,6 +1,13 @@
 import ./game { Move }
 
-type Step = wait(u8, Control) | empty | extend | reorder(u8, u8) | send_home(u8) | reload
+type Step =
+  | wait(u8, Control)
+  | empty
+  | extend
+  | reorder(u8, u8)
+  | send_home(u8)
+  | book(u8, u8)
+  | reload
 
 fn take_step(edit game: Game, step: Step) {
   ids = game.contest.owner.day.line.waiting.map(grower => grower.id)
@@ -10,6 +17,7 @@ fn take_step(edit game: Game, step: Step) {
     :extend => [:extend]
     :reorder(from, to) => [:reorder(ids.get(from % 4) else from, ids.get(to % 4))]
     :send_home(place) => [:send_home(ids.get(place % 4) else place)]
+    :book(place, quarter) => [:book(ids.get(place % 4) else place, Int(quarter % 24) * 90)]
     :reload => []
   }
 
@@ -46,6 +54,13 @@ test "a day that this version kept goes on opening" {
   expect day.line.sent_home.map(departure => departure.grower.name) == ["Nell"]
 }
 
+const with_booking = sample.replace(`"send_home":2`, `"book":[2,270]`)
+
+test "so does one with a booking" {
+  line = opening(with_booking, none).game.contest.owner.day.line
+  expect line.bookings.map(booking => (booking.grower.name, booking.at)) == [("Nell", 270)]
+}
+
 test "text that can't be read, or that breaks a rule, opens at 9:00" {
   text: Text = each(
     "",
@@ -59,6 +74,8 @@ test "text that can't be read, or that breaks a rule, opens at 9:00" {
     sample.replace("52", "9000000000000000"),
     sample.replace(`"extend","times":1`, `"extend","times":9000000000000000`),
     sample.replace(`"send_home":2`, `"send_home":0`),
+    with_booking.replace("270", "180"),
+    with_booking.replace("270", "-90"),
   )
   expect opening(text, none) == Opening { game: Game(first_plan), notice: :unreadable }
 }
