@@ -28,6 +28,10 @@ pub fn Slot.is_free(self, taken: [Slot], now: Ticks) -> Bool {
 
 // Each slot that a grower with this many loads could be given now, soonest first.
 pub fn free_slots(loads: Size, taken: [Slot], now: Ticks) -> List<Slot> {
-  List.filled_by(closing_time / quarter_hour + 1, quarter => Slot { at: quarter * quarter_hour, loads })
+  List
+    .filled_by(closing_time / quarter_hour + 1, quarter => Slot {
+      at: quarter * quarter_hour,
+      loads,
+    })
     .filter(slot => slot.is_free(taken, now))
 }

@@ -22,6 +22,19 @@ pub fn play_to_first_question(tab: BrowserTab) {
 // Takes the console's advice at each question, until it asks one at this time of day.
 pub fn play_to_question_at(tab: BrowserTab, time: Str) {
   for button in ["Ask me", "16×", "Start"] { tab.click(button) }
+  take_advice_until(tab, time)
+}
+
+// The ticket's cases start from a question on busy day 8, with the clock paused.
+pub fn paused_at_question(time: Str) -> BrowserTab {
+  tab = open_page()
+  tab.set_frame_rate(4)
+  play_to_question_at(tab, time)
+  tab.click("Pause")
+  tab
+}
+
+pub fn take_advice_until(tab: BrowserTab, time: Str) {
   loop {
     expect becomes_true(1m, () => tab.count(css(".asking")) == 1)
     if text_of(tab, ".clock") == time { return }
@@ -36,4 +49,11 @@ pub fn skip_to_closing(tab: BrowserTab) {
 
 pub fn are_apart(boxes: [BoundingBox]) -> Bool {
   boxes.all(box => boxes.count(other => other.overlaps(box)) == 1)
+}
+
+// Books this grower for the given time, or else for the suggested one.
+pub fn book(tab: BrowserTab, name: Str, time: Str? = none) {
+  tab.click("Come back, {name}")
+  if time is some(chosen) { tab.click(css(".offer strong", text: chosen)) }
+  tab.click(css("dialog .primary"))
 }

@@ -4,9 +4,10 @@ import ./game { Game, Move, is_possible }
 import ./growers { Crowd, DayNumber, Grower, Plan }
 import ./kept { Notice, first_plan }
 import ./settings { Control, Speed }
+import ./units { Ticks }
 
 // The clock waits while one of these dialogs is open.
-pub type Prompt = send_home(Grower) | finish | new_day | help
+pub type Prompt = send_home(Grower) | come_back(Grower) | finish | new_day | help
 
 const storage_key = "day"
 
@@ -121,6 +122,11 @@ pub fn move_grower(id: Int, ahead_of: Int?) { play(:reorder(id, ahead_of)) }
 
 pub fn send_home(id: Int) {
   play(:send_home(id))
+  close_prompt()
+}
+
+pub fn book(id: Int, at: Ticks) {
+  play(:book(id, at))
   close_prompt()
 }
 

@@ -8,6 +8,7 @@ import ./format { duration, liters }
 import ./growers { Grower, closing_time }
 import ./kept { Notice }
 import ./line { Reason }
+import ./offers { Offer }
 
 pub type Tone = calm | go | stop
 pub data Headline { title: Text, detail: Text, tone: Tone = :calm }
@@ -126,6 +127,11 @@ pub fn pasteurizer_reason(situation: Situation) -> Text {
 
 pub fn apples_of(grower: Grower) -> Text {
   "{grower.loads.size.with_noun("load", "loads")} of {grower.ripeness.name} {grower.variety.label}"
+}
+
+pub fn put_at_risk(offer: Offer, waiting: [Grower]) -> Text {
+  names = waiting.filter(grower => offer.at_risk.has(grower.id)).map(grower => grower.name)
+  if names.is_empty() { "Puts nobody at risk" } else { "{names.join(", ")} would likely give up" }
 }
 
 // `extra` is how many more growers the owner has sent home than the console alone has.

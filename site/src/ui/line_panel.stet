@@ -1,6 +1,7 @@
-// The growers who are waiting, whom the owner can put in another order or send home.
+// The growers who are waiting, whom the owner can put in another order, book or send home.
 import icons { Icon }
 import extra/sortable { Sortable }
+import ../bookings { Booking }
 import ../format { time_of_day }
 import ../growers { Grower, closing_time }
 import ../line { Turn }
@@ -10,12 +11,14 @@ import ./colors
 
 pub view LinePanel() {
   live waiting = session.today.line.waiting
+  live back = session.today.line.back(session.today.now)
+  live away = session.today.line.away(session.today.now)
   live turns = session.today.turns()
 
   <section class="panel line" aria-label="The line">
     <header>
       <h2>"The line"</h2>
-      <p class="muted">"{@waiting.size} waiting"</p>
+      <p class="muted">"{@back.size + @waiting.size} waiting"</p>
     </header>
     if session.today.stage != :idle and session.today.plant.batches.last() is some(batch) {
       <p class="at-press">
@@ -24,6 +27,12 @@ pub view LinePanel() {
       </p>
     }
     <div class="rows">
+      // These are outside the list that can be dragged, so a drop on them lands at its head.
+      if not @back.is_empty() {
+        <ul class="back" aria-label="Booked growers in line">
+          for booking in @back key booking.grower.id { <Back booking={booking}/> }
+        </ul>
+      }
       <Sortable
         items={@waiting}
         id={grower => grower.id}
@@ -37,7 +46,7 @@ pub view LinePanel() {
           }
         }
       </Sortable>
-      if @waiting.is_empty() {
+      if @back.is_empty() and @waiting.is_empty() {
         <p class="nobody">
           if session.today.now >= closing_time {
             "The gate is shut."
@@ -50,16 +59,14 @@ pub view LinePanel() {
     if @waiting.size > 1 {
       <small class="muted">"Drag a grower to change their turn."</small>
     }
+    if not @away.is_empty() { <Away bookings={@away}/> }
   </section>
 }
 
 view Waiting(grower: Grower, turn: Turn) {
   <div class="waiting" class.at-risk={turn.is_too_late}>
     <div class="who">
-      <strong>
-        <span class="dot" style.background-color="hsl({colors.hue(grower.id)} 48% 44%)"></span>
-        {grower.name}
-      </strong>
+      <Name grower={grower}/>
       <small>{wording.apples_of(grower)}</small>
       <small class="times number">
         if turn.is_too_late {
@@ -70,6 +77,13 @@ view Waiting(grower: Grower, turn: Turn) {
       </small>
     </div>
     <button
+      class="small book"
+      aria-label="Come back, {grower.name}"
+      on.click={session.open_prompt(:come_back(grower))}
+    >
+      "Come back"
+    </button>
+    <button
       class="ghost icon small"
       aria-label="Send {grower.name} home"
       data-tip="Send home"
@@ -78,4 +92,37 @@ view Waiting(grower: Grower, turn: Turn) {
       <Icon name={icons.x}/>
     </button>
   </div>
+}
+
+view Back(booking: Booking) {
+  <li class="waiting booked">
+    <div class="who">
+      <Name grower={booking.grower}/>
+      <small>{wording.apples_of(booking.grower)}</small>
+      <small class="times number">"Promised for {time_of_day(booking.at)}"</small>
+    </div>
+  </li>
+}
+
+view Away(bookings: [Booking]) {
+  <section class="away" aria-label="Away">
+    <h3>"Away"</h3>
+    <ul tabindex="0">
+      for booking in bookings key booking.grower.id {
+        <li id="away-{booking.grower.id}" tabindex="-1">
+          <Name grower={booking.grower}/>
+          <small class="number">
+            "{booking.grower.loads.size.with_noun("load", "loads")}, back at {time_of_day(booking.at)}"
+          </small>
+        </li>
+      }
+    </ul>
+  </section>
+}
+
+view Name(grower: Grower) {
+  <strong>
+    <span class="dot" style.background-color="hsl({colors.hue(grower.id)} 48% 44%)"></span>
+    {grower.name}
+  </strong>
 }

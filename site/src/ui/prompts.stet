@@ -2,6 +2,7 @@
 import widgets/dialog
 import ../session
 import ../wording
+import ./come_back { ComeBack }
 import ./help { Help }
 import ./new_day { NewDay }
 
@@ -16,6 +17,7 @@ pub view Prompts() {
       >
         "Their {wording.apples_of(grower)} won’t be pressed today."
       </Question>
+      :come_back(grower) => <ComeBack grower={grower}/>
       :finish => <Question
         title="Skip to closing?"
         decline="Keep playing"

@@ -1,0 +1,191 @@
+import test_tabs { BrowserTab, becomes_true, css, open_blank_tab, wait }
+import ../page_helpers {
+  book, open_page, paused_at_question, skip_to_closing, take_advice_until, text_of,
+}
+
+with test_tabs
+
+// Every quarter hour from the first time to the last, which are written as 930 for 9:30.
+fn quarters(first: Int, last: Int) -> List<Text> {
+  List
+    .filled_by(24, n => (9 + n / 4) * 100 + n % 4 * 15)
+    .filter(time => first <= time <= last)
+    .map(time => "{time / 100}:{(time % 100).zero_pad(2)}")
+}
+
+// Opens the grower's dialog, reads its times and cancels it.
+fn offered(tab: BrowserTab, name: Str) -> List<Text> {
+  tab.click("Come back, {name}")
+  times = tab.texts(css(".offer strong"))
+  tab.click("Cancel")
+  times
+}
+
+fn away(tab: BrowserTab) -> Text { text_of(tab, ".away strong, .away small") }
+
+fn gone(tab: BrowserTab) -> List<Text> {
+  tab.texts(css(".gone .badge")).map(badge => Text(badge.cut(' ').0))
+}
+
+test "growers who are booked before the start are listed as away, and are served later" {
+  set_time_limit(120s)
+  tab = open_page()
+  expect offered(tab, "Nell") == quarters(930, 1415)
+  book(tab, "Nell", "9:30")
+  expect offered(tab, "Priya") == quarters(1015, 1445)
+  book(tab, "Priya", "10:15")
+  expect tab.is_visible("0 waiting") and tab.is_visible("Nobody is waiting just now.")
+  expect away(tab) == "Nell | 3 loads, back at 9:30 | Priya | 1 load, back at 10:15"
+  expect text_of(tab, ".sent-home .score") == "0"
+
+  skip_to_closing(tab)
+  expect text_of(tab, ".summary").starts_with("You pressed 1,848.3 L for 19 growers")
+}
+
+test "each time names whom it puts at risk, and booking it does just that" {
+  set_time_limit(120s)
+  tab = paused_at_question("9:56")
+  before = text_of(tab, "main")
+  tab.click("Come back, Otto")
+  expect tab.texts(css(".offer strong")) == quarters(1030, 1445)
+  expect tab.texts(css(".names"))[..3]
+    == ["Dov would likely give up", "Bram would likely give up", "Puts nobody at risk"]
+  expect text_of(tab, ".offer:has(.badge) strong, dialog .primary") == "11:00 | Book for 11:00"
+  tab.click("Cancel")
+  expect text_of(tab, "main") == before
+
+  book(tab, "Otto", "10:30")
+  expect tab.has_text(css(".waiting", showing: "Dov"), "Likely to give up at 10:37")
+  expect tab.has_text(css(".waiting", showing: "Bram"), "Turn about 10:45")
+  skip_to_closing(tab)
+  expect text_of(tab, ".summary").starts_with("You pressed 1,887.2 L for 20 growers")
+  expect gone(tab) == ["Rosa", "Jun"]
+}
+
+test "bookings for the suggested times lower the bar, and survive a reload" {
+  set_time_limit(120s)
+  tab = paused_at_question("10:20")
+  expect text_of(tab, ".bar dd") == "6.5"
+  for name in ["Otto", "Rosa", "Jun"] { book(tab, name) }
+  expect text_of(tab, ".bar dd") == "3.4"
+
+  tab.reload()
+  expect away(tab)
+    == "Otto | 1 load, back at 11:00 | Rosa | 2 loads, back at 11:15 | Jun | 1 load, back at 11:45"
+  skip_to_closing(tab)
+  expect text_of(tab, ".summary").starts_with("You pressed 1,822.3 L for 20 growers")
+  expect gone(tab) == ["Mateo", "Kofi"]
+}
+
+test "a grower who's back heads the line, raises the bar, and can't be moved or passed" {
+  set_time_limit(120s)
+  tab = paused_at_question("10:20")
+  for name in ["Otto", "Rosa", "Jun"] { book(tab, name) }
+  tab.click("Resume")
+  take_advice_until(tab, "11:01")
+  tab.click("Pause")
+  expect text_of(tab, ".waiting strong") == "Otto | Una | Femi" and tab.is_visible("3 waiting")
+  expect tab.texts(css(".times"))
+    == ["Promised for 11:00", "Likely to give up at 11:36", "Turn about 11:39, leaves at 11:49"]
+  expect text_of(tab, ".bar dd") == "6.2"
+  expect tab.is_visible("5 loads waiting, 1 may leave, 1 kept waiting")
+
+  for (name, is_shown) in [("Otto", false), ("Una", true)] {
+    for button in ["Move {name}", "Come back, {name}", "Send {name} home"] {
+      expect tab.is_visible(button) == is_shown
+    }
+  }
+
+  tab.drag(css(".who strong", text: "Otto"), css(".away"))
+  expect text_of(tab, ".waiting strong") == "Otto | Una | Femi"
+  tab.drag(css(".who strong", text: "Femi"), css(each(".booked strong", ".at-press")))
+  expect text_of(tab, ".waiting strong") == "Otto | Femi | Una"
+  skip_to_closing(tab)
+  expect text_of(tab, ".summary").starts_with("You pressed 1,856.3 L")
+  expect gone(tab) == ["Una", "Mateo"]
+}
+
+test "bookings in the afternoon's lull serve everyone, and change no other day" {
+  set_time_limit(120s)
+  tab = paused_at_question("10:20")
+  book(tab, "Otto", "12:45")
+  book(tab, "Rosa", "14:30")
+  expect offered(tab, "Jun") == quarters(1100, 1230) + quarters(1300, 1415)
+  book(tab, "Jun", "12:30")
+  expect text_of(tab, ".away strong") == "Jun | Otto | Rosa"
+
+  skip_to_closing(tab)
+  expect text_of(tab, ".summary").starts_with("You pressed 2,102.4 L for 22 growers, and nobody")
+  expect text_of(tab, ".gained dd") == "+263.3 L | 2,102.4 L against its 1,839.1 L"
+  expect text_of(tab, ".sent-home dd") == "0 | 3 fewer than the console alone"
+  expect text_of(tab, ".best-timer").contains("is 4 minutes, with 1,770.0 L")
+}
+
+fn with_last_hour_booked() -> BrowserTab {
+  tab = paused_at_question("10:20")
+  for (name, time) in [("Otto", "14:45"), ("Rosa", "14:15"), ("Jun", "14:00")] {
+    book(tab, name, time)
+  }
+
+  tab
+}
+
+test "the times run out, and then the dialog says so" {
+  set_time_limit(120s)
+  tab = with_last_hour_booked()
+  tab.click("Resume")
+  take_advice_until(tab, "13:05")
+  expect offered(tab, "Wren") == ["13:45"]
+  take_advice_until(tab, "13:19")
+  tab.click("Come back, Wren")
+  expect text_of(tab, "dialog p").starts_with("There’s no time for Wren.")
+  expect text_of(tab, "dialog button") == "Cancel"
+}
+
+test "a booked grower is still in line after 15:00, and the day waits for them" {
+  set_time_limit(120s)
+  tab = with_last_hour_booked()
+  for button in ["By hand", "Resume"] { tab.click(button) }
+  expect becomes_true(1m, () => text_of(tab, ".clock").starts_with("15:"))
+  expect text_of(tab, ".waiting strong") == "Otto" and not tab.is_visible("The gate is shut.")
+  expect becomes_true(1m, () => tab.is_visible("The gate is shut."))
+
+  expect becomes_true(1m, () => tab.is_visible("Closed"))
+  expect text_of(tab, ".clock, .summary")
+    == "15:51 | You pressed 1,479.5 L for 14 growers, and 8 went home without juice."
+  expect not gone(tab).any(name => name is "Otto" | "Rosa" | "Jun")
+}
+
+test "a grower can be booked by keyboard, and the clock waits meanwhile" {
+  tab = open_page()
+  tab.press("p")
+  tab.press_in("Come back, Nell", "enter")
+  wait(1m)
+  tab.press("escape")
+  expect text_of(tab, ".clock") == "9:00" and tab.is_focused("Come back, Nell")
+
+  // An Enter that's held down opens the dialog, and goes no further.
+  tab.key_down("enter")
+  tab.key_repeat("enter")
+  tab.key_up("enter")
+  expect tab.is_focused(css(".offer:has(.badge) input"))
+
+  for key in ["down", "down", "enter"] { tab.press(key) }
+  expect away(tab) == "Nell | 3 loads, back at 10:00" and tab.is_focused(css(".away li"))
+}
+
+test "a grower can be booked on a phone, for the last time in the list" {
+  (width, height) = each((360, 740), (740, 360))
+  tab = open_blank_tab()
+  tab.add_touch_screen()
+  tab.resize(width, height)
+  tab.visit("/")
+  tab.tap("Come back, Priya")
+  button = tab.bounding_box(css("dialog .primary"))
+  expect button.y + button.height <= F64(height) and not tab.overflows_horizontally(css("dialog"))
+
+  tab.tap(css(".offer strong", text: "14:45"))
+  tab.tap("Book for 14:45")
+  expect away(tab) == "Priya | 1 load, back at 14:45"
+  expect not tab.overflows_horizontally(css("html"))
+}
