@@ -24,15 +24,16 @@ fn figures(day: Day) -> List<Figure> {
     })
   }
 
-  for place, grower in day.line.waiting {
+  for place, grower in day.line.in_order(day.now) {
     if place == most_in_view { break }
     x = press_x - 18 - (place + 1) * spacing
     found.push(Figure { id: grower.id, grower, x, crates: grower.loads.size })
   }
 
-  for departure in day.line.sent_home {
-    if day.now - departure.at >= walk_home or day.is_over() { continue }
-    grower = departure.grower
+  walking_off = day.line.sent_home.map(departure => (departure.grower, departure.at))
+    + day.line.bookings.map(booking => (booking.grower, booking.made_at))
+  for (grower, left_at) in walking_off {
+    if day.now - left_at >= walk_home or day.is_over() { continue }
     found.push(Figure {
       id: grower.id,
       grower,
@@ -46,7 +47,7 @@ fn figures(day: Day) -> List<Figure> {
 }
 
 pub view People(day: Day) {
-  live out_of_view = day.line.waiting.size - most_in_view
+  live out_of_view = day.line.in_order(day.now).size - most_in_view
 
   for figure in figures(day) {
     <g class="figure" class.leaving={figure.is_leaving} style.translate="{figure.x}px 228px">

@@ -1,5 +1,5 @@
-import test_tabs { css }
-import ../page_helpers { open_page, play_to_question_at, text_of, wait_for_verdict }
+import test_tabs { becomes_true, css }
+import ../page_helpers { book, open_page, play_to_question_at, text_of, wait_for_verdict }
 
 with test_tabs
 
@@ -17,4 +17,15 @@ test "those at the back of a long line are counted, though they're out of the pi
   play_to_question_at(tab, "9:36")
   expect tab.is_visible("9 waiting") and text_of(tab, ".more") == "+2 more"
   expect tab.count(css(".figure")) == 1 + 7
+}
+
+test "a booked grower walks off with their apples, and comes back to the head of the line" {
+  tab = open_page()
+  book(tab, "Priya", "9:30")
+  expect text_of(tab, ".figure.leaving") == "Priya" and tab.count(css(".leaving .crate")) == 1
+
+  for button in ["By hand", "16×", "Start"] { tab.click(button) }
+  expect becomes_true(1m, () => not text_of(tab, ".figure").contains("Priya"))
+  expect becomes_true(1m, () => tab.is_visible("Promised for 9:30"))
+  expect text_of(tab, ".figure[style*='368px']") == "Priya" and tab.count(css(".leaving")) == 0
 }
