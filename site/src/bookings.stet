@@ -35,3 +35,16 @@ pub fn free_slots(loads: Size, taken: [Slot], now: Ticks) -> List<Slot> {
     })
     .filter(slot => slot.is_free(taken, now))
 }
+
+// How long after their promised time a booked grower was started.
+pub data Wait { name: Text, ticks: Int }
+
+// Of equal waits, this is the earliest booking's.
+pub fn longest_wait(bookings: [Booking]) -> Wait? {
+  waits = bookings.filter_map(booking => Wait {
+    name: booking.grower.name,
+    ticks: (try booking.started_at) - booking.at,
+  })
+
+  waits.min_by(wait => -wait.ticks)
+}

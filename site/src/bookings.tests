@@ -104,6 +104,15 @@ test "a grower who's away adds nothing to the bar, and one who's back brings the
   expect seen.is_line_too_late == (now < minutes(30))
 }
 
+test "of equal waits, the longest is the earliest booking's" {
+  var day = day_of([3, 1, 1, 1])
+  for (id, minute) in [(1, 45), (2, 30), (3, 120)] { day.book(id, minutes(minute)) }
+  expect longest_wait(day.line.bookings) is none
+  run_to(edit day, closing_time)
+  expect day.line.bookings.map(booking => booking.started_at) == [270, 360, 720]
+  expect longest_wait(day.line.bookings) == Wait { name: "Grower 2", ticks: minutes(15) }
+}
+
 type Meddling = wait(u8, Control) | empty | book(u8, u8) | send_home(u8) | move(u8, u8)
 
 // Takes a tick, and checks whoever it starts against a plain record of what was promised.

@@ -1,6 +1,7 @@
 // What each grower who has been served takes home.
 import fields
 import ./batch { Batch }
+import ./bookings { Booking }
 import ./plant { Plant }
 import ./wording
 
@@ -15,11 +16,15 @@ pub data Receipt {
   remainder: Int,
   sent_around: Int,
   coolest: Int?,
+
+  // Only a grower who was booked has these.
+  promised_for: Int?,
+  started_at: Int?,
 }
 
 pub Receipt is fields.Fields
 
-pub fn receipts(plant: Plant) -> List<Receipt> {
+pub fn receipts(plant: Plant, bookings: [Booking]) -> List<Receipt> {
   claim result.size == plant.served
   claim every place, receipt in result {
     receipt.name == plant.batches[place].grower.name
@@ -40,10 +45,11 @@ pub fn receipts(plant: Plant) -> List<Receipt> {
       })
   }
 
-  List.filled_by(plant.served, place => receipt_for(plant.batches[place], place + 1))
+  List.filled_by(plant.served, place => receipt_for(plant.batches[place], place + 1, bookings))
 }
 
-fn receipt_for(batch: Batch, number: Int) -> Receipt {
+fn receipt_for(batch: Batch, number: Int, bookings: [Booking]) -> Receipt {
+  booking = bookings.first_where(one => one.grower.id == batch.grower.id)
   Receipt {
     number,
     name: batch.grower.name,
@@ -54,5 +60,7 @@ fn receipt_for(batch: Batch, number: Int) -> Receipt {
     remainder: batch.remainder,
     sent_around: batch.sent_around,
     coolest: batch.coolest_bagged,
+    promised_for: booking?.at,
+    started_at: booking?.started_at,
   }
 }

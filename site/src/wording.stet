@@ -1,6 +1,7 @@
 // What the console says, in the owner's words.
 import ./advice { Advice, Situation, changeover }
 import ./apples { longest_squeeze, time_left_after }
+import ./bookings { Booking, longest_wait }
 import ./contest { Outcome }
 import ./curve { fewest_readings }
 import ./day { Day, extension }
@@ -150,6 +151,14 @@ pub table about_keeping(notice: Notice) -> Str {
   :brought_back => "Your day was kept."
   :unreadable   => "Your day couldn’t be brought back."
   :unsaved      => "The browser won’t save, so a reload will lose this day."
+}
+
+// A day without bookings has nothing to say about them.
+pub fn about_bookings(bookings: [Booking]) -> Text? {
+  longest = try longest_wait(bookings)
+  made = "You made {bookings.size.with_noun("booking", "bookings")}"
+  if longest.ticks == 0 { return "{made}, and no booked grower had to wait." }
+  "{made}. The longest wait past a promised time was {longest.name}’s {duration(longest.ticks)}."
 }
 
 pub fn closing_verdict(difference: Outcome) -> Str {

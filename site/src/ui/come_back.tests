@@ -27,6 +27,13 @@ fn gone(tab: BrowserTab) -> List<Text> {
   tab.texts(css(".gone .badge")).map(badge => Text(badge.cut(' ').0))
 }
 
+// Each receipt that has a promise, newest first: its grower, its two times and its yield.
+fn booked_receipts(tab: BrowserTab) -> List<Text> {
+  tab.resize(1366, 2400)
+  cells = tab.texts(css("tr:has(.promise) :is(td:nth-child(1), .promise, td:nth-child(5))"))
+  cells.chunks(3).map(receipt => receipt.join(" | "))
+}
+
 test "growers who are booked before the start are listed as away, and are served later" {
   set_time_limit(120s)
   tab = open_page()
@@ -40,6 +47,9 @@ test "growers who are booked before the start are listed as away, and are served
 
   skip_to_closing(tab)
   expect text_of(tab, ".summary").starts_with("You pressed 1,848.3 L for 19 growers")
+  [priya, nell] = booked_receipts(tab) else panic("two growers were booked")
+  expect nell.starts_with("Nell | Promised for 9:30, started at 9:39")
+  expect priya.starts_with("Priya | Promised for 10:15, started at 10:20")
 }
 
 test "each time names whom it puts at risk, and booking it does just that" {
@@ -60,6 +70,7 @@ test "each time names whom it puts at risk, and booking it does just that" {
   skip_to_closing(tab)
   expect text_of(tab, ".summary").starts_with("You pressed 1,887.2 L for 20 growers")
   expect gone(tab) == ["Rosa", "Jun"]
+  expect booked_receipts(tab) == ["Otto | Promised for 10:30, started at 10:38 | 71.1 L"]
 }
 
 test "bookings for the suggested times lower the bar, and survive a reload" {
@@ -103,6 +114,8 @@ test "a grower who's back heads the line, raises the bar, and can't be moved or 
   skip_to_closing(tab)
   expect text_of(tab, ".summary").starts_with("You pressed 1,856.3 L")
   expect gone(tab) == ["Una", "Mateo"]
+  expect text_of(tab, ".bookings")
+    == "You made 3 bookings. The longest wait past a promised time was Rosa’s 13 min."
 }
 
 test "bookings in the afternoon's lull serve everyone, and change no other day" {
@@ -116,6 +129,8 @@ test "bookings in the afternoon's lull serve everyone, and change no other day" 
 
   skip_to_closing(tab)
   expect text_of(tab, ".summary").starts_with("You pressed 2,102.4 L for 22 growers, and nobody")
+  expect text_of(tab, ".bookings").starts_with("You made 3 bookings.")
+  expect text_of(tab, ".bookings").ends_with("’s 4 min 40 s.")
   expect text_of(tab, ".gained dd") == "+263.3 L | 2,102.4 L against its 1,839.1 L"
   expect text_of(tab, ".sent-home dd") == "0 | 3 fewer than the console alone"
   expect text_of(tab, ".best-timer").contains("is 4 minutes, with 1,770.0 L")
@@ -154,6 +169,22 @@ test "a booked grower is still in line after 15:00, and the day waits for them" 
   expect text_of(tab, ".clock, .summary")
     == "15:51 | You pressed 1,479.5 L for 14 growers, and 8 went home without juice."
   expect not gone(tab).any(name => name is "Otto" | "Rosa" | "Jun")
+  expect booked_receipts(tab)[0].starts_with("Otto | Promised for 14:45, started at 15:24")
+}
+
+test "a booked grower who finds the press idle is started on the dot" {
+  set_time_limit(120s)
+  tab = open_page("/?crowd=quiet&day=3")
+  book(tab, "Lena", "11:00")
+  skip_to_closing(tab)
+  expect booked_receipts(tab) == ["Lena | Promised for 11:00, started at 11:00 | 149.4 L"]
+  expect text_of(tab, ".summary, .bookings")
+    == "You pressed 1,250.9 L for 12 growers, and nobody went home without juice. | You made 1 booking, and no booked grower had to wait."
+
+  tab.resize(360, 4000)
+  (card, promise) = (tab.bounding_box(css("tr:has(.promise)")), tab.bounding_box(css(".promise")))
+  expect card.x <= promise.x and promise.x + promise.width <= card.x + card.width
+  expect not tab.overflows_horizontally(css("html"))
 }
 
 test "a grower can be booked by keyboard, and the clock waits meanwhile" {

@@ -1,3 +1,6 @@
+.ledger :global(td:has(.promise)) { padding-block: 0; line-height: 1.2; }
+.promise { display: block; margin: 0; color: var(--success); font-size: 0.75rem; line-height: 1.2; white-space: nowrap; }
+
 /* On a narrow screen the table draws a card for each receipt. This fits one in four rows: the
    grower, their number and their apples, and then the six figures in pairs. */
 @media (width <= 48rem) {
@@ -11,4 +14,8 @@
   .ledger :global(td[data-label="No."]) { grid-column: span 2; }
   .ledger :global(td[data-label="Apples"]) { grid-column: span 7; white-space: normal; }
   .ledger :global(td[data-label="Apples"])::before { display: none; }
+
+  /* A booking's times are wider than their cell, and spread under the grower's number. */
+  .ledger :global(td[data-label]:has(.promise)) { flex-direction: column; align-items: end; overflow: visible; }
+  .promise { margin-inline-start: -5rem; }
 }

@@ -6,7 +6,7 @@ import ../session
 import ../wording
 
 pub view Ledger() {
-  live rows = receipts(session.today.plant)
+  live rows = receipts(session.today.plant, session.today.line.bookings)
   live columns = [
     column("name", "Grower"),
     column("number", "No.", width: 72, numeric: true),
@@ -34,7 +34,17 @@ pub view Ledger() {
       label="Receipts"
       empty="A grower gets a receipt when their last drop is bagged."
     >
-      view cell(receipt, field) { {cell_text(receipt, field)} }
+      view cell(receipt, field) {
+        {cell_text(receipt, field)}
+
+        // There's no room for more columns, so a booking's times go under the apples.
+        if field == "apples"
+            and (receipt.promised_for, receipt.started_at) is (some(promised), some(started)) {
+          <small class="promise">
+            "Promised for {time_of_day(promised)}, started at {time_of_day(started)}"
+          </small>
+        }
+      }
     </data_table.Table>
   </section>
 }

@@ -19,6 +19,9 @@ pub view Report() {
       <p class="summary">
         "You pressed {liters(@ours.juice)} for {@served.with_noun("grower", "growers")}, and {head_count(@ours.sent_home)} went home without juice."
       </p>
+      if wording.about_bookings(session.today.line.bookings) is some(words) {
+        <p class="bookings">{words}</p>
+      }
       <p class="best-timer muted">
         "A timer squeezes every load for the same time, from 1 to 20 minutes. The best of all twenty is {@best.squeeze_minutes.with_noun("minute", "minutes")}, with {liters(@best.outcome.juice)} and {head_count(@best.outcome.sent_home)} sent home."
       </p>

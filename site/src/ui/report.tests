@@ -12,7 +12,7 @@ test "a day that's left to the console matches it, and the receipts account for 
   expect tab.count(css(".gone .badge")) == 3
     and text_of(tab, ".totals").starts_with("19 growers served")
   expect tab.is_disabled("Skip to closing") and tab.is_disabled("Closed")
-  expect tab.is_visible("Pasteurizer: off")
+  expect tab.is_visible("Pasteurizer: off") and tab.count(css(".bookings")) == 0
 }
 
 test "the chart puts each way of running the day at its liters and its growers sent home" {
