@@ -37,6 +37,7 @@ test "the help holds the clock, and keeps the keys to itself" {
   tab.press("3")
   wait(10s)
   expect tab.count(css("dialog")) == 1 and text_of(tab, ".clock") == "9:00"
+  expect tab.is_visible("Booking a time") and tab.is_visible("When they come back")
 
   tab.press("escape")
   wait(2.5s)

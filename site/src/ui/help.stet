@@ -18,7 +18,13 @@ pub view Help() {
         "Its burner goes out when it has no juice, and it cools. Juice that leaves it under 72 °C goes back to its grower’s own tank, and around again, until the heater has caught up."
       </Topic>
       <Topic title="Can you beat it?">
-        "Growers only wait so long, and nobody starts after 15:00. The console serves them strictly in order, but you can move up someone who’s about to leave, or whose apples are juicier."
+        "Growers only wait so long, and nobody without a booking starts after 15:00. The console serves them strictly in order, but you can move up someone who’s about to leave, or whose apples are juicier."
+      </Topic>
+      <Topic title="Booking a time">
+        "Come back gives a grower in line a time at least 30 minutes from now, and holds 15 minutes for each load. Each time names whom it would put at risk. A booking is a promise, so it can’t be changed or dropped."
+      </Topic>
+      <Topic title="When they come back">
+        "They go ahead of everyone but earlier bookings, and wait as long as it takes, even past 15:00. Keeping them waiting raises the bar. The press is never held for them while they’re away."
       </Topic>
     </div>
     <shortcuts.Sheet commands={keys.commands}/>
