@@ -2,6 +2,7 @@
 import widgets/tooltips { Tooltips }
 import ./apples { Load }
 import ./batch { Batch }
+import ./day { Day }
 import ./keys
 import ./plant { Plant }
 import ./session
@@ -18,6 +19,9 @@ import ./ui/top_bar { TopBar }
 // The pasteurizer is the only way to a bag, and the press is the only thing that sees into a load.
 claim never uses Batch.pass_heater except [Plant.pasteurize]
 claim never uses Load.drip except [Batch.squeeze]
+
+// Nobody reaches the press but from the head of the line.
+claim never uses Plant.admit except [Day.step, Day.new]
 
 view Page() {
   <div class="page" class.stopped={not session.is_running} on.keydown={keys.press(event)}>

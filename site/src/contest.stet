@@ -2,6 +2,7 @@
 import ./day { Day, Policy, work_left }
 import ./diary { Diary }
 import ./growers { Plan }
+import ./line { Line }
 import ./units { minutes, whole_tenths }
 
 pub data Contest { plan: Plan, owner: Diary, console: Diary }
@@ -32,6 +33,7 @@ pub fn Contest.finish(edit self) {
   // Neither day is cut short, whichever runs later.
   claim @owner.day.is_over() and @console.day.is_over()
   claim terminates
+  claim Line.book never called
 
   while not @is_over() {
     decreases (

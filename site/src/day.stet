@@ -49,6 +49,15 @@ pub type Day {
   claim every departure in @line.sent_home { departure.at <= @now }
   claim if @now >= minutes(6 * 60) { is_deserted(@line) }
 
+  // A booking is only marked as started once its grower really has a batch.
+  claim every booking in @line.bookings {
+    if booking.started_at is some(start) { start <= @now }
+  }
+  claim every id: Int {
+    @line.bookings.count(booking => booking.grower.id == id and booking.started_at is not none)
+      <= @plant.batches.count(batch => batch.grower.id == id)
+  }
+
   claim if @stage is :loading(_) | :squeezing { @plant.has_apples() }
   claim if @stage is :loading(left) { 1 <= left <= loading_time }
   claim if @stage is :emptying(left) { 1 <= left <= emptying_time }
@@ -120,6 +129,26 @@ pub fn Day.step(edit self, policy: Policy) {
   claim if @now >= minutes(6 * 60) {
     @plant.batches.size + @line.promises_left()
       == old @plant.batches.size + old @line.promises_left()
+  }
+
+  // Once a booked grower's time has come, only they or an earlier booking can be started.
+  claim @plant.batches.size <= old @plant.batches.size + 1
+  claim if @plant.batches.size > old @plant.batches.size {
+    every owed in old @line.bookings {
+      if owed.started_at is none and owed.at <= @now {
+        any booking in @line.bookings {
+          booking.grower.id == @plant.batches.last()?.grower.id
+            and booking.started_at == @now
+            and booking.at <= owed.at
+        }
+      }
+    }
+  }
+
+  // While there's a tank, the press is never left idle with anyone in line, booked or not.
+  claim if @stage == :idle and @plant.has_free_tank() {
+    @line.waiting.is_empty()
+      and every booking in @line.bookings { booking.started_at is not none or booking.at > @now }
   }
 
   // Every tick brings the end of the day nearer, whoever is in charge.
@@ -241,6 +270,38 @@ pub fn Day.can_book(self, id: Int, at: Ticks) -> Bool { @line.can_book(id, at, @
 
 pub fn Day.book(edit self, id: Int, at: Ticks) { @line.book(id, at, @now) }
 
+// Whatever the owner does, a booked grower is served just once, and never before their time.
+pub proof fn promises_are_kept(day: Day, place: Int) {
+  require 0 <= place < day.line.bookings.size
+
+  spec booking = day.line.bookings[place]
+  spec id = booking.grower.id
+
+  require day.invited.count(other => other == id) == 1
+
+  spec times_started = day.plant.batches.count(batch => batch.grower.id == id)
+
+  claim not any departure in day.line.sent_home { departure.grower.id == id }
+  claim not any grower in day.line.waiting { grower.id == id }
+  claim day.line.bookings.count(other => other.grower.id == id) == 1
+  claim times_started == (if booking.started_at is none { 0 } else { 1 })
+  claim if day.now < booking.at { times_started == 0 }
+  claim if day.is_over() {
+    times_started == 1 and day.plant.served == day.plant.batches.size
+  }
+
+  // They came just once, so their booking or its batch is the only place that they can be.
+  spec owed = day.line.bookings.count(other => other.grower.id == id and other.started_at is none)
+  spec begun =
+    day.line.bookings.count(other => other.grower.id == id and other.started_at is not none)
+  prove appearances(day.line, id) + times_started == 1
+  prove begun <= times_started
+  prove if booking.started_at is none { owed >= 1 } else { begun >= 1 }
+  prove day.line.bookings.count(other => other.grower.id == id) == owed + begun
+  prove day.line.sent_home.count(departure => departure.grower.id == id) == 0
+  prove day.line.waiting.count(grower => grower.id == id) == 0
+}
+
 // What the console sees
 
 pub fn Day.advice(self) -> Advice {
@@ -269,6 +330,7 @@ pub proof fn advice_ignores_what_is_unseen(one: Day, other: Day) {
   }
 
   prove one.line.tickets() == other.line.tickets()
+  prove one.line.slots() == other.line.slots()
   prove one.plant.readings() == other.plant.readings()
   prove one.plant.juice() == other.plant.juice()
   prove one.plant.backlog() == other.plant.backlog()
@@ -285,6 +347,20 @@ pub proof fn emptying_ignores_what_is_unseen(one: Day, other: Day, policy: Polic
   }
 
   advice_ignores_what_is_unseen(one, other)
+}
+
+// And for the times that a grower is offered, with the names beside them, and so for the
+// suggestion.
+pub proof fn offers_ignore_what_is_unseen(one: Day, other: Day, id: Int) {
+  require look_alike(one, other)
+  claim if one.offers(id) returns offered {
+    if other.offers(id) returns other_offered { identical(offered, other_offered) }
+  }
+
+  prove one.line.tickets() == other.line.tickets()
+  prove one.line.slots() == other.line.slots()
+  prove one.plant.readings() == other.plant.readings()
+  prove one.own_loads_to_come() == other.own_loads_to_come()
 }
 
 spec fn look_alike(one: Day, other: Day) -> Bool {
@@ -380,6 +456,8 @@ pub fn Day.turns(self) -> List<Turn> {
 
 // The times at which this waiting grower could be told to come back.
 pub fn Day.offers(self, id: Int) -> List<Offer> {
+  claim every at: Ticks { result.any(offer => offer.at == at) == @can_book(id, at) }
+
   offers_for(id, @line.tickets(), @line.slots(), @now, @press_free_at())
 }
 

@@ -47,6 +47,8 @@ pub fn Plan.next(self) -> Plan {
 
 // The growers are in order of arrival, and each one's id is their place in that order.
 pub fn Plan.growers(self) -> List<Grower> {
+  claim every place, grower in result { grower.id == place }
+
   var rng = random.stream(@number, Int(@crowd))
   var unused_names = copy names
   rng.shuffle(edit unused_names)

@@ -1,6 +1,6 @@
 // The line of growers: who is waiting, who is booked or still to come, and who went home with their
 // apples.
-import ./bookings { Booking, Slot }
+import ./bookings { Booking, Slot, are_soonest_first }
 import ./growers { Grower, closing_time }
 import ./units { Ticks, minutes }
 
@@ -32,6 +32,25 @@ pub type Line {
     departure.reason == :owner or departure.at >= departure.grower.leaves_at
   }
 
+  // A booking is on a quarter hour, has half an hour's notice and ends by 15:00. No two overlap.
+  claim every booking in @bookings {
+    booking.at % minutes(15) == 0
+      and booking.made_at + minutes(30) <= booking.at
+      and booking.at + booking.grower.loads.size * minutes(15) <= minutes(6 * 60)
+  }
+
+  claim every later in 0..@bookings.size {
+    every earlier in 0..later {
+      @bookings[earlier].at + @bookings[earlier].grower.loads.size * minutes(15)
+        <= @bookings[later].at
+    }
+  }
+
+  // Nobody is started before their time.
+  claim every booking in @bookings {
+    if booking.started_at is some(start) { start >= booking.at }
+  }
+
 pub fn Line.new(growers: [Grower]) -> Line { Line { expected: growers } }
 
 // How many times this grower appears in the line's lists.
@@ -48,6 +67,7 @@ pub spec fn is_deserted(line: Line) -> Bool { line.expected.is_empty() and line.
 pub fn Line.catch_up(edit self, now: Ticks) {
   claim every id: Int { appearances(self, id) == appearances(old self, id) }
   claim every grower in @waiting { now < grower.leaves_at }
+  claim identical(@bookings, old @bookings)
 
   // A departure has its true time, so the rule about deadlines can't be met by writing a later one.
   claim every departure in @sent_home[old @sent_home.size..] { departure.at == now }
@@ -75,6 +95,15 @@ pub fn Line.call_next(edit self, now: Ticks) -> Grower? {
     appearances(self, id) + (if result?.id == id { 1 } else { 0 }) == appearances(old self, id)
   }
 
+  // A booking only changes to record that its grower has been called.
+  claim @bookings.size == old @bookings.size
+  claim every place, booking in old @bookings {
+    identical(@bookings[place], booking)
+      or (booking.started_at is none
+        and result?.id == booking.grower.id
+        and identical(@bookings[place], Booking { ..booking, started_at: now }))
+  }
+
   if @bookings.find_where(booking => booking.slot().is_back(now)) is some(place) {
     @bookings[place].started_at = now
     return @bookings[place].grower
@@ -93,6 +122,19 @@ pub fn Line.can_book(self, id: Int, at: Ticks, now: Ticks) -> Bool {
 pub fn Line.book(edit self, id: Int, at: Ticks, now: Ticks) {
   claim every other: Int { appearances(self, other) == appearances(old self, other) }
 
+  // The booking is for this grower and this time, and the others stay as they were.
+  claim if old @can_book(id, at, now) {
+    @bookings.size == old @bookings.size + 1 and any booking in @bookings {
+      booking.grower.id == id and booking.at == at and booking.made_at == now
+    }
+  } else {
+    identical(self, old self)
+  }
+
+  claim every booking in old @bookings {
+    any kept in @bookings { identical(kept, booking) }
+  }
+
   if not @can_book(id, at, now) { return }
   grower = @waiting.remove(@place_of(id) else panic("only a waiting grower can be booked"))
   place = @bookings.find_where(other => other.at > at) else @bookings.size
@@ -102,6 +144,7 @@ pub fn Line.book(edit self, id: Int, at: Ticks, now: Ticks) {
 // The grower may have left, or been called, since the owner saw them. Then this does nothing.
 pub fn Line.send_home(edit self, id: Int, now: Ticks) {
   claim every other: Int { appearances(self, other) == appearances(old self, other) }
+  claim identical(@bookings, old @bookings)
 
   // Nobody else is sent in their place.
   claim every departure in @sent_home[old @sent_home.size..] { departure.grower.id == id }
@@ -114,6 +157,7 @@ pub fn Line.send_home(edit self, id: Int, now: Ticks) {
 // of a booked grower, so a move there ends just behind them all.
 pub fn Line.move(edit self, id: Int, ahead_of: Int?) {
   claim every other: Int { appearances(self, other) == appearances(old self, other) }
+  claim identical(@bookings, old @bookings)
 
   if ahead_of == id { return }
   place = @place_of(id) else return
@@ -154,6 +198,7 @@ pub fn Line.tickets(self) -> List<Ticket> {
 
 // Someone whose turn would come too late will have gone by then, so they hold nobody up.
 pub fn turns(tickets: [Ticket], slots: [Slot], press_free_at: Ticks) -> List<Turn> {
+  proved require are_soonest_first(slots)
   claim result.size == tickets.size
   claim every place, turn in result {
     turn.id == tickets[place].id and turn.is_too_late == (turn.at >= tickets[place].leaves_at)
@@ -171,6 +216,15 @@ pub fn turns(tickets: [Ticket], slots: [Slot], press_free_at: Ticks) -> List<Tur
 
   var found = List<Turn>(), without_bookings = press_free_at
   for ticket in tickets {
+    invariant without_bookings
+      == (if found.last() is some(ahead) {
+        ahead.at
+          - booked_by(ahead.at, slots)
+          + (if ahead.is_too_late { 0 } else { tickets[found.size - 1].loads * minutes(11) })
+      } else {
+        press_free_at
+      })
+
     at = behind_bookings(without_bookings, slots)
     is_too_late = at >= ticket.leaves_at
     found.push(Turn { id: ticket.id, at, is_too_late })
@@ -180,8 +234,11 @@ pub fn turns(tickets: [Ticket], slots: [Slot], press_free_at: Ticks) -> List<Tur
   found
 }
 
-// Puts a turn off for each booking that it would come at or after. The slots are soonest first.
+// Puts a turn off for each booking that it would come at or after.
 fn behind_bookings(turn: Ticks, slots: [Slot]) -> Ticks {
+  proved require are_soonest_first(slots)
+  claim result == turn + booked_by(result, slots)
+
   var at = turn
   for slot in slots {
     if slot.at > at { break }

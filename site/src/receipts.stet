@@ -49,7 +49,7 @@ pub fn receipts(plant: Plant, bookings: [Booking]) -> List<Receipt> {
 }
 
 fn receipt_for(batch: Batch, number: Int, bookings: [Booking]) -> Receipt {
-  booking = bookings.first_where(one => one.grower.id == batch.grower.id)
+  booking: read Booking? = bookings.first_where(one => one.grower.id == batch.grower.id)
   Receipt {
     number,
     name: batch.grower.name,
