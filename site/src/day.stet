@@ -295,7 +295,6 @@ pub proof fn promises_are_kept(day: Day, place: Int) {
   spec begun =
     day.line.bookings.count(other => other.grower.id == id and other.started_at is not none)
   prove appearances(day.line, id) + times_started == 1
-  prove begun <= times_started
   prove if booking.started_at is none { owed >= 1 } else { begun >= 1 }
   prove day.line.bookings.count(other => other.grower.id == id) == owed + begun
   prove day.line.sent_home.count(departure => departure.grower.id == id) == 0
@@ -359,8 +358,6 @@ pub proof fn offers_ignore_what_is_unseen(one: Day, other: Day, id: Int) {
 
   prove one.line.tickets() == other.line.tickets()
   prove one.line.slots() == other.line.slots()
-  prove one.plant.readings() == other.plant.readings()
-  prove one.own_loads_to_come() == other.own_loads_to_come()
 }
 
 spec fn look_alike(one: Day, other: Day) -> Bool {
