@@ -1,6 +1,9 @@
 import test_tabs { BrowserTab, becomes_true, css, open_blank_tab, wait }
+import ../game { Game }
+import ../growers { Plan }
+import ../kept
 import ../page_helpers {
-  book, open_page, paused_at_question, skip_to_closing, take_advice_until, text_of,
+  are_apart, book, open_page, paused_at_question, skip_to_closing, take_advice_until, text_of,
 }
 
 with test_tabs
@@ -184,6 +187,31 @@ test "a booked grower who finds the press idle is started on the dot" {
   tab.resize(360, 4000)
   (card, promise) = (tab.bounding_box(css("tr:has(.promise)")), tab.bounding_box(css(".promise")))
   expect card.x <= promise.x and promise.x + promise.width <= card.x + card.width
+  expect not tab.overflows_horizontally(css("html"))
+}
+
+// The owner books every time that there is, and never empties the press.
+fn booked_solid(plan: Plan) -> Game {
+  var game = Game(plan)
+  while game.play(:tick(:by_hand)) {
+    id = game.contest.owner.day.line.waiting.first()?.id else continue
+    at = game.contest.owner.day.offers(id).first()?.at else continue
+    expect game.play(:book(id, at))
+  }
+
+  game
+}
+
+test "a day that's booked solid runs into the evening, and still fits a phone" {
+  set_time_limit(120s)
+  game = booked_solid(Plan { crowd: :festival, number: 458 })
+  tab = open_page()
+  tab.store(:local, "day", kept.text_for(game, :normal, :by_hand))
+  tab.resize(360, 4000)
+  tab.reload()
+  expect tab.count(css(".promise")) == game.contest.owner.day.line.bookings.size
+  expect text_of(tab, ".hours span") == "9:00 | 11:00 | 13:00 | 15:00 | 17:00"
+  expect are_apart(tab.bounding_boxes(css(".hours span")))
   expect not tab.overflows_horizontally(css("html"))
 }
 

@@ -17,6 +17,10 @@ pub view Timeline() {
   live length =
     max(closing_time + minutes(30), max(@contest.owner.day.now, @contest.console.day.now))
 
+  // Bookings can run a day on into the evening, and a phone has no room to number all its hours.
+  live is_long = @length > closing_time + minutes(90)
+  live last_number = if @is_long { @length - minutes(30) } else { closing_time }
+
   // Crosses that are fewer ticks apart than this would touch.
   live gap = ((cross_size + 1) * @length).ceil_div(@track_width)
 
@@ -40,7 +44,7 @@ pub view Timeline() {
       <Lane label="Your day" diary={@contest.owner} length={@length} gap={@gap}/>
       <Lane label="Console alone" diary={@contest.console} length={@length} gap={@gap}/>
       <div class="hours number" on.mount={measure(element)}>
-        for tick in 0..=closing_time by minutes(60) {
+        for tick in 0..=@last_number by minutes(if @is_long { 120 } else { 60 }) {
           <span style.left="{percent(tick, @length)}%">{time_of_day(tick)}</span>
         }
       </div>
