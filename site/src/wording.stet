@@ -8,7 +8,7 @@ import ./day { Day, extension }
 import ./format { duration, liters }
 import ./growers { Grower, closing_time }
 import ./kept { Notice }
-import ./line { Reason }
+import ./line { Reason, Turn }
 import ./offers { Offer }
 
 pub type Tone = calm | go | stop
@@ -124,6 +124,12 @@ pub fn pasteurizer_reason(situation: Situation) -> Text {
   if situation.backlog == 0 { return "nothing in hand" }
   if situation.backlog < changeover { return "dry in {duration(situation.backlog)}" }
   "fed for {duration(situation.backlog)}"
+}
+
+// This counts the rows that are marked, even when the bar leaves out a line that's beyond reach.
+pub fn line_heading(waiting: Int, turns: [Turn]) -> Text {
+  at_risk = turns.count(turn => turn.is_too_late)
+  if at_risk == 0 { "{waiting} waiting" } else { "{waiting} waiting, {at_risk} may leave" }
 }
 
 pub fn apples_of(grower: Grower) -> Text {

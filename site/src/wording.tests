@@ -70,6 +70,9 @@ test "the console says when it's too late for the line" {
     grower_with(1, [[900]], leaves_at: leaves_at),
   ])
   expect line_reason(day.situation()) == reason
+
+  // The grower's row is marked either way, so the line's heading counts them.
+  expect line_heading(1, day.turns()) == "1 waiting, 1 may leave"
 }
 
 // A 92 L load with a half time of four and a half minutes, like the slowest soft McIntosh. It's

@@ -98,7 +98,8 @@ test "a grower who's back heads the line, raises the bar, and can't be moved or 
   tab.click("Resume")
   take_advice_until(tab, "11:01")
   tab.click("Pause")
-  expect text_of(tab, ".waiting strong") == "Otto | Una | Femi" and tab.is_visible("3 waiting")
+  expect text_of(tab, ".waiting strong") == "Otto | Una | Femi"
+  expect tab.is_visible("3 waiting, 1 may leave")
   expect tab.texts(css(".times"))
     == ["Promised for 11:00", "Likely to give up at 11:36", "Turn about 11:39, leaves at 11:49"]
   expect text_of(tab, ".bar dd") == "6.2"

@@ -18,7 +18,7 @@ pub view LinePanel() {
   <section class="panel line" aria-label="The line">
     <header>
       <h2>"The line"</h2>
-      <p class="muted">"{@back.size + @waiting.size} waiting"</p>
+      <p class="muted">{wording.line_heading(@back.size + @waiting.size, @turns)}</p>
     </header>
     if session.today.stage != :idle and session.today.plant.batches.last() is some(batch) {
       <p class="at-press">

@@ -1,5 +1,7 @@
 import test_tabs { becomes_true, css, wait }
-import ../page_helpers { open_page, play_to_first_question, text_of, wait_for_verdict }
+import ../page_helpers {
+  open_page, paused_at_question, play_to_first_question, text_of, wait_for_verdict,
+}
 
 with test_tabs
 
@@ -34,6 +36,16 @@ test "in a long line, each grower who's at risk shows their own deadline, and th
     "Likely to give up at 9:45", "Likely to give up at 9:52",
   ]
   expect tab.is_visible("8 loads waiting, 2 may leave")
+}
+
+test "the heading counts the rows that are marked, and says nothing of them when there are none" {
+  expect text_of(open_page(), ".line header p") == "2 waiting"
+
+  tab = paused_at_question("10:20")
+  expect text_of(tab, ".line header p") == "6 waiting, 3 may leave"
+  for button in ["Send Dov home", "Send home"] { tab.click(button) }
+  expect text_of(tab, ".line header p") == "5 waiting, 2 may leave"
+  expect tab.count(css(".at-risk")) == 2
 }
 
 test "a grower who's dragged to the front is pressed next" {

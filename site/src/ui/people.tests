@@ -15,7 +15,8 @@ test "the picture has each grower, with a crate for each load that's still to go
 test "those at the back of a long line are counted, though they're out of the picture" {
   tab = open_page("/?crowd=festival&day=458")
   play_to_question_at(tab, "9:36")
-  expect tab.is_visible("9 waiting") and text_of(tab, ".more") == "+2 more"
+  expect tab.is_visible("9 waiting, 6 may leave") and tab.count(css(".at-risk")) == 6
+  expect text_of(tab, ".more") == "+2 more"
   expect tab.count(css(".figure")) == 1 + 7
 }
 
