@@ -69,6 +69,27 @@ pub fn Game.play(edit self, move: Move) -> Bool {
   true
 }
 
+// One of the owner's moves, with its place in the history and what the clock showed at the time.
+pub data Decision { move: Move, place: Size, at: Int }
+
+// What Undo would take back. A booking is a promise, and going back to before it would drop it.
+pub fn Game.decision_to_undo(self) -> Decision? {
+  place = try @history.find_last_where(run => run.move is not :tick(_))
+  move = @history[place].move
+  if move is :book(_, _) { return none }
+
+  // The clock stops when the owner's day ends, though the console's day may take more ticks.
+  ticks = @history[..place].sum(run => if run.move is :tick(_) { run.times } else { 0 })
+  Decision { move, place, at: min(ticks, @contest.owner.day.now) }
+}
+
+// Returns false, and changes nothing, if there's no decision that can be taken back.
+pub fn Game.undo(edit self) -> Bool {
+  decision = @decision_to_undo() else return false
+  self = replay(@contest.plan, @history[..decision.place]) else panic("these moves were once made")
+  true
+}
+
 // Plays the moves from 9:00. There's no game if one of them couldn't have been made.
 pub fn replay(plan: Plan, history: [Run]) -> Game? {
   claim (result is none) == (replayed(plan, history) is none)

@@ -1,5 +1,7 @@
 import ./apples { Load }
+import ./game { Game, Move }
 import ./growers { Grower, closing_time }
+import ./settings { Control }
 import ./units { Milliliters, Ticks }
 
 pub fn grower_with(
@@ -16,5 +18,29 @@ pub fn grower_with(
     loads: loads.map(drips => Load(drips)),
     arrives_at,
     leaves_at,
+  }
+}
+
+// Something that an owner might do, for tests that generate whole days.
+pub type Step =
+  | wait(u8, Control)
+  | empty
+  | extend
+  | reorder(u8, u8)
+  | send_home(u8)
+  | book(u8, u8)
+  | undo
+  | reload
+
+pub fn moves_for(game: Game, step: Step) -> List<Move> {
+  ids = game.contest.owner.day.line.waiting.map(grower => grower.id)
+  match step {
+    :wait(ticks, control) => List.filled(ticks, Move.tick(control))
+    :empty => [:empty]
+    :extend => [:extend]
+    :reorder(from, to) => [:reorder(ids.get(from % 4) else from, ids.get(to % 4))]
+    :send_home(place) => [:send_home(ids.get(place % 4) else place)]
+    :book(place, quarter) => [:book(ids.get(place % 4) else place, Int(quarter % 24) * 90)]
+    :undo | :reload => []
   }
 }

@@ -1,27 +1,8 @@
-import ./game { Move }
-
-type Step =
-  | wait(u8, Control)
-  | empty
-  | extend
-  | reorder(u8, u8)
-  | send_home(u8)
-  | book(u8, u8)
-  | reload
+import ./helpers { Step, moves_for }
 
 fn take_step(edit game: Game, step: Step) {
-  ids = game.contest.owner.day.line.waiting.map(grower => grower.id)
-  moves: List<Move> = match step {
-    :wait(ticks, control) => List.filled(ticks, Move.tick(control))
-    :empty => [:empty]
-    :extend => [:extend]
-    :reorder(from, to) => [:reorder(ids.get(from % 4) else from, ids.get(to % 4))]
-    :send_home(place) => [:send_home(ids.get(place % 4) else place)]
-    :book(place, quarter) => [:book(ids.get(place % 4) else place, Int(quarter % 24) * 90)]
-    :reload => []
-  }
-
-  for move in moves { _ = game.play(move) }
+  for move in moves_for(game, step) { _ = game.play(move) }
+  if step == :undo { _ = game.undo() }
 }
 
 test "reloads change nothing, wherever they come" (
