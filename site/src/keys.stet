@@ -3,12 +3,13 @@ import widgets/shortcuts { Command, Listener }
 import ./session
 import ./settings { Speed }
 
-pub type Shortcut = toggle_clock | empty | longer | speed(Speed) | help
+pub type Shortcut = toggle_clock | empty | longer | undo | speed(Speed) | help
 
 pub const commands: List<Command<Shortcut>> = [
   Command { id: :toggle_clock, label: "Start or pause", keys: "p" },
   Command { id: :empty, label: "Empty now", keys: "e" },
   Command { id: :longer, label: "2 min longer", keys: "l" },
+  Command { id: :undo, label: "Undo", keys: "u" },
   Command { id: :speed(:normal), label: "Normal speed", keys: "1" },
   Command { id: :speed(:fast), label: "Fast", keys: "2" },
   Command { id: :speed(:fastest), label: "Fastest", keys: "3" },
@@ -18,7 +19,7 @@ pub const commands: List<Command<Shortcut>> = [
 var listener = Listener()
 
 pub fn press(event: KeyEvent) {
-  // A key that's held down would otherwise empty each new load the moment it began.
+  // A key that's held down would otherwise empty each new load as it began, or undo the whole day.
   if event.repeat { return }
 
   shortcut = @listener.press(event, commands) else return
@@ -26,6 +27,7 @@ pub fn press(event: KeyEvent) {
     :toggle_clock => session.toggle_clock()
     :empty => session.empty_press()
     :longer => session.squeeze_longer()
+    :undo => session.undo()
     :speed(speed) => session.set_speed(speed)
     :help => session.open_prompt(:help)
   }

@@ -35,6 +35,7 @@ live ticks_per_second = (if @today.is_quiet() { Speed.fastest } else { @speed })
 
 pub live can_empty = is_possible(@contest, :empty)
 pub live can_extend = is_possible(@contest, :extend) and @control != :by_hand
+pub live decision_to_undo = @game.decision_to_undo()
 
 task run_clock {
   run while @is_running
@@ -69,10 +70,12 @@ task name_kept_day {
 }
 
 fn play(move: Move) {
-  if @game.play(move) {
-    @notice = none
-    keep_day()
-  }
+  if @game.play(move) { keep_played_day() }
+}
+
+fn keep_played_day() {
+  @notice = none
+  keep_day()
 }
 
 fn keep_day() {
@@ -133,6 +136,12 @@ pub fn book(id: Int, at: Ticks) {
 pub fn finish_day() {
   play(:finish)
   close_prompt()
+}
+
+pub fn undo() {
+  if not @game.undo() { return }
+  @is_playing = false
+  keep_played_day()
 }
 
 pub fn open_prompt(opened: Prompt) { @prompt = opened }

@@ -141,6 +141,18 @@ test "two tabs go on with their own days, and the last one played is kept" {
   expect heading(open_page()) == "Busy Saturday, day 8 | Your day was kept. | 9:02"
 }
 
+test "an undo is playing, so its tab's day is the one that's kept" {
+  (busy, quiet) = (open_page(busy_address), open_page(quiet_address))
+  for tab in [busy, quiet] { skip_to_closing(tab) }
+  busy.press("u")
+  expect heading(open_page()) == "Busy Saturday, day 8 | Your day was kept. | 9:00"
+
+  // Now it has nothing left to undo, so the key does nothing.
+  quiet.press("u")
+  busy.press("u")
+  expect heading(open_page()) == "Quiet Tuesday, day 3 | Your day was kept. | 9:00"
+}
+
 test "nonsense in place of the kept day opens at 9:00, says so, and can be played" {
   tab = at_first_question()
   text = tab.stored(:local, storage_key) else panic("nothing was kept")

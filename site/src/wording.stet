@@ -5,7 +5,8 @@ import ./bookings { Booking, longest_wait }
 import ./contest { Outcome }
 import ./curve { fewest_readings }
 import ./day { Day, extension }
-import ./format { duration, liters }
+import ./format { duration, liters, time_of_day }
+import ./game { Decision }
 import ./growers { Grower, closing_time }
 import ./kept { Notice }
 import ./line { Reason, Turn }
@@ -139,6 +140,27 @@ pub fn apples_of(grower: Grower) -> Text {
 pub fn put_at_risk(offer: Offer, waiting: [Grower]) -> Text {
   names = waiting.filter(grower => offer.at_risk.has(grower.id)).map(grower => grower.name)
   if names.is_empty() { "Puts nobody at risk" } else { "{names.join(", ")} would likely give up" }
+}
+
+pub fn undo_label(decision: Decision, day: Day) -> Text {
+  what: Text = match decision.move {
+    :empty => "Empty now"
+    :extend => "2 min longer"
+    :reorder(id, _) => "moving {name_of(id, day)}"
+    :send_home(id) => "sending {name_of(id, day)} home"
+    :finish => "Skip to closing"
+    :tick(_) | :book(_, _) => panic("that move can't be undone")
+  }
+
+  "Undo {what} at {time_of_day(decision.at)}"
+}
+
+// Since the decision, the grower may have been started or gone home, but can't have been booked.
+fn name_of(id: Int, day: Day) -> Text {
+  day.line.waiting.first_where(grower => grower.id == id)?.name
+    else day.plant.batches.first_where(batch => batch.grower.id == id)?.grower.name
+    else day.line.sent_home.first_where(departure => departure.grower.id == id)?.grower.name
+    else panic("no grower is lost")
 }
 
 // `extra` is how many more growers the owner has sent home than the console alone has.

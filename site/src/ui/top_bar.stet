@@ -30,6 +30,7 @@ pub view TopBar() {
           </button>
         }
       </div>
+      <UndoButton/>
       <button class="ghost" disabled={session.is_over} on.click={session.open_prompt(:finish)}>
         <Icon name={icons.skip_forward}/><span class="words">"Skip to closing"</span>
       </button>
@@ -66,5 +67,22 @@ view PlayButton() {
     } else {
       "Resume"
     }
+  </button>
+}
+
+view UndoButton() {
+  live label = session.decision_to_undo.map(decision => wording.undo_label(decision, session.today))
+
+  // There's no redo, so holding Enter down mustn't take back more than one decision.
+  <button
+    class="ghost undo"
+    aria-label={@label}
+    data-tip={@label}
+    data-tip-keys="U"
+    disabled={@label is none}
+    on.click={session.undo()}
+    on.keydown.enter={if event.repeat { event.prevent_default() }}
+  >
+    <Icon name={icons.undo_2}/><span class="words">"Undo"</span>
   </button>
 }
