@@ -38,6 +38,7 @@ test "the help holds the clock, and keeps the keys to itself" {
   wait(10s)
   expect tab.count(css("dialog")) == 1 and text_of(tab, ".clock") == "9:00"
   expect tab.is_visible("Booking a time") and tab.is_visible("When they come back")
+  expect tab.is_visible("Undoing a slip") and tab.is_visible("What can’t be undone")
 
   tab.press("escape")
   wait(2.5s)

@@ -26,6 +26,12 @@ pub view Help() {
       <Topic title="When they come back">
         "They go ahead of everyone but earlier bookings, and wait as long as it takes, even past 15:00. Keeping them waiting raises the bar. The press is never held for them while they’re away."
       </Topic>
+      <Topic title="Undoing a slip">
+        "Undo takes back your last Empty now, 2 min longer, drag, sending home or Skip to closing, even after closing time. The day goes back to just before it, with the clock stopped. Press it again for the one before. There’s no redo."
+      </Topic>
+      <Topic title="What can’t be undone">
+        "What the console or a grower did on their own isn’t your decision. A booking is a promise, so once you’ve made one, neither it nor any decision before it can be taken back."
+      </Topic>
     </div>
     <shortcuts.Sheet commands={keys.commands}/>
     <footer class="row">

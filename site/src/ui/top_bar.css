@@ -33,3 +33,11 @@ hgroup p { margin: 0; color: var(--muted-foreground); }
   .play { min-width: 5.6rem; }
   .words { position: absolute; width: 1px; height: 1px; overflow: hidden; clip-path: inset(50%); }
 }
+
+/* The narrower phones only have room for that row if every button but the speeds is just an icon. */
+@media (width < 28rem) {
+  .row button { padding-inline: 0.4rem; }
+  .row .icon { width: auto; min-width: 0; aspect-ratio: auto; }
+  .play { flex: 1; min-width: 2.5rem; max-width: 5rem; }
+  .play span { position: absolute; width: 1px; height: 1px; overflow: hidden; clip-path: inset(50%); }
+}

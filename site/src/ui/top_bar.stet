@@ -58,15 +58,17 @@ view PlayButton() {
     on.click={session.toggle_clock()}
   >
     <Icon name={if session.is_paused { icons.play } else { icons.pause }}/>
-    if session.is_over {
-      "Closed"
-    } else if not session.is_paused {
-      "Pause"
-    } else if session.today.now == 0 {
-      "Start"
-    } else {
-      "Resume"
-    }
+    <span>
+      if session.is_over {
+        "Closed"
+      } else if not session.is_paused {
+        "Pause"
+      } else if session.today.now == 0 {
+        "Start"
+      } else {
+        "Resume"
+      }
+    </span>
   </button>
 }
 

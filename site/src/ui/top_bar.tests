@@ -1,4 +1,4 @@
-import test_tabs { BrowserTab, becomes_true, css, wait }
+import test_tabs { BrowserTab, becomes_true, css, open_blank_tab, wait }
 import ../page_helpers {
   book, open_page, paused_at_question, skip_to_closing, take_advice_until, text_of,
   wait_for_verdict,
@@ -211,5 +211,22 @@ test "U does nothing behind a dialog, and the keys still work after the last und
 
   undo(tab)
   tab.press("p")
+  expect text_of(tab, ".play") == "Pause"
+}
+
+test "on a phone, Undo shares one row with the clock's other controls, and can be tapped" {
+  tab = open_blank_tab()
+  tab.add_touch_screen()
+  tab.visit("/")
+  skip_to_closing(tab)
+  for width in [450, 412, 390, 360] {
+    tab.resize(width, 740)
+    expect tab.bounding_box(css(".top-bar .row")).height
+      < tab.bounding_box(css(".undo")).height * 1.5
+    expect not tab.overflows_horizontally(css("html"))
+  }
+
+  tab.tap("Undo Skip to closing at 9:00")
+  tab.tap("Start")
   expect text_of(tab, ".play") == "Pause"
 }
