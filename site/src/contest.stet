@@ -2,7 +2,7 @@
 import ./day { Day, Policy, work_left }
 import ./diary { Diary }
 import ./growers { Plan }
-import ./line { Line }
+import ./line { Line, promises }
 import ./units { minutes, whole_tenths }
 
 pub data Contest { plan: Plan, owner: Diary, console: Diary }
@@ -34,8 +34,10 @@ pub fn Contest.finish(edit self) {
   claim @owner.day.is_over() and @console.day.is_over()
   claim terminates
   claim Line.book never called
+  claim promises(@owner.day.line) == promises(old @owner.day.line)
 
   while not @is_over() {
+    invariant promises(@owner.day.line) == promises(old @owner.day.line)
     decreases (
       work_left(@owner.day).0 + work_left(@console.day).0,
       work_left(@owner.day).1 + work_left(@console.day).1,

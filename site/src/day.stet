@@ -4,7 +4,7 @@ import ./apples { Load, longest_squeeze, time_left_after }
 import ./batch { Batch }
 import ./bookings { Booking }
 import ./growers { Grower, closing_time }
-import ./line { Line, Turn, appearances, is_deserted, usual_load_time }
+import ./line { Line, Turn, appearances, is_deserted, promises, usual_load_time }
 import ./offers { Offer, offers_for }
 import ./plant { Plant, bagging_left }
 import ./units { Milliliters, Ticks, minutes, ticks_per_minute }
@@ -130,6 +130,9 @@ pub fn Day.step(edit self, policy: Policy) {
     @plant.batches.size + @line.promises_left()
       == old @plant.batches.size + old @line.promises_left()
   }
+
+  // Every booking stays, with its time.
+  claim promises(@line) == promises(old @line)
 
   // Once a booked grower's time has come, only they or an earlier booking can be started.
   claim @plant.batches.size <= old @plant.batches.size + 1

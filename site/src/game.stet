@@ -3,6 +3,7 @@ import json { Json }
 import ./apples { longest_squeeze }
 import ./contest { Contest }
 import ./growers { Plan }
+import ./line { promises }
 import ./settings { Control }
 import ./units { Ticks }
 
@@ -85,9 +86,49 @@ pub fn Game.decision_to_undo(self) -> Decision? {
 
 // Returns false, and changes nothing, if there's no decision that can be taken back.
 pub fn Game.undo(edit self) -> Bool {
+  // There's something to undo just when a decision has been made since the latest booking.
+  claim result == any place, run in old @history {
+    is_decision(run.move) and not any later in (old @history)[place..] { later.move is :book(_, _) }
+  }
+
+  claim if not result { identical(self, old self) }
+
+  // No grower who was given a time loses it.
+  claim promises(@contest.owner.day.line) == promises(old @contest.owner.day.line)
+
   decision = @decision_to_undo() else return false
+  proof history_was_possible(@contest.plan, @history, decision.place)
+  proof promises_stay(@contest.plan, @history, decision.place)
   self = replay(@contest.plan, @history[..decision.place]) else panic("these moves were once made")
   true
+}
+
+// However long the day has run since a decision, Undo gives back the very game that it was made in.
+// So the rest of the day, and any further Undo, go as if it had never been made.
+pub fn undo_leaves_no_trace(game: Game, decision: Move, ticks: [Control]) -> ProofOnly<Bool> {
+  require is_decision(decision) and is_possible(game.contest, decision)
+  claim result
+
+  var later = copy game
+  _ = later.play(decision)
+  for control in ticks {
+    invariant later.contest.plan == game.contest.plan
+    invariant later.history.size > game.history.size
+      and later.history[..game.history.size] == game.history
+      and later.history[game.history.size].move == decision
+      and every place in game.history.size + 1..later.history.size {
+        later.history[place].move is :tick(_)
+      }
+
+    _ = later.play(:tick(control))
+  }
+
+  is_undone = later.undo()
+  proof_only(is_undone and identical(later, game))
+}
+
+fn is_decision(move: Move) -> Bool {
+  move is :empty | :extend | :reorder(_, _) | :send_home(_) | :finish
 }
 
 // Plays the moves from 9:00. There's no game if one of them couldn't have been made.
@@ -152,4 +193,37 @@ proof fn history_stays_impossible(plan: Plan, history: [Run], count: Int) {
     history_stays_impossible(plan, earlier, count)
     run_stays_impossible(none, last.move, 0, last.times)
   }
+}
+
+proof fn history_was_possible(plan: Plan, history: [Run], count: Int) {
+  require 0 <= count <= history.size and replayed(plan, history) is not none
+  claim replayed(plan, history[..count]) is not none
+
+  if replayed(plan, history[..count]) is none { history_stays_impossible(plan, history, count) }
+}
+
+// Only a booking changes what has been promised.
+proof fn promises_stay(plan: Plan, history: [Run], count: Int) {
+  require 0 <= count <= history.size
+  require every place in count..history.size { history[place].move is not :book(_, _) }
+  claim keeps_promises(replayed(plan, history[..count]), replayed(plan, history))
+
+  if count < history.size {
+    (earlier, last) = (history[..history.size - 1], history[history.size - 1])
+    promises_stay(plan, earlier, count)
+    run_keeps_promises(replayed(plan, earlier), last.move, last.times)
+  }
+}
+
+proof fn run_keeps_promises(from: Contest?, move: Move, times: Int) {
+  require move is not :book(_, _)
+  claim keeps_promises(from, repeated(from, move, times))
+
+  if times > 0 { run_keeps_promises(from, move, times - 1) }
+}
+
+spec fn keeps_promises(from: Contest?, to: Contest?) -> Bool {
+  later = to else return true
+  earlier = from else return false
+  promises(later.owner.day.line) == promises(earlier.owner.day.line)
 }

@@ -61,6 +61,11 @@ pub spec fn appearances(line: Line, id: Int) -> Int {
     + line.sent_home.count(departure => departure.grower.id == id)
 }
 
+// Each booked grower's id, with the time that they were given.
+pub spec fn promises(line: Line) -> [(Int, Int)] {
+  line.bookings.map(booking => (booking.grower.id, booking.at))
+}
+
 pub spec fn is_deserted(line: Line) -> Bool { line.expected.is_empty() and line.waiting.is_empty() }
 
 // Lets in those who have arrived by now, and sends home those who can't wait any longer.
