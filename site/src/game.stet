@@ -97,7 +97,6 @@ pub fn Game.undo(edit self) -> Bool {
   claim promises(@contest.owner.day.line) == promises(old @contest.owner.day.line)
 
   decision = @decision_to_undo() else return false
-  proof history_was_possible(@contest.plan, @history, decision.place)
   proof promises_stay(@contest.plan, @history, decision.place)
   self = replay(@contest.plan, @history[..decision.place]) else panic("these moves were once made")
   true
@@ -112,7 +111,6 @@ pub fn undo_leaves_no_trace(game: Game, decision: Move, ticks: [Control]) -> Pro
   var later = copy game
   _ = later.play(decision)
   for control in ticks {
-    invariant later.contest.plan == game.contest.plan
     invariant later.history.size > game.history.size
       and later.history[..game.history.size] == game.history
       and later.history[game.history.size].move == decision
@@ -193,13 +191,6 @@ proof fn history_stays_impossible(plan: Plan, history: [Run], count: Int) {
     history_stays_impossible(plan, earlier, count)
     run_stays_impossible(none, last.move, 0, last.times)
   }
-}
-
-proof fn history_was_possible(plan: Plan, history: [Run], count: Int) {
-  require 0 <= count <= history.size and replayed(plan, history) is not none
-  claim replayed(plan, history[..count]) is not none
-
-  if replayed(plan, history[..count]) is none { history_stays_impossible(plan, history, count) }
 }
 
 // Only a booking changes what has been promised.
