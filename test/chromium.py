@@ -167,3 +167,9 @@ class Tab:
                 .findLast(button => (button.ariaLabel ?? button.textContent.trim()) == {json.dumps(name)})
                 .click()""")
             self.settle()
+
+    def click_any(self, selector, share):
+        """Clicks the match that's this far through them, from 0 to under 1."""
+        self.run(f"""(matches => matches[Math.floor({share} * matches.length)]?.click())(
+            document.querySelectorAll({json.dumps(selector)}))""")
+        self.settle()
