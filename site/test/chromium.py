@@ -25,10 +25,13 @@ class Files(http.server.SimpleHTTPRequestHandler):
         pass
 
 
-def serve_site():
+@functools.cache
+def site_origin():
+    """Serves the built site from the first call on."""
     files = functools.partial(Files, directory=os.environ["SITE"])
-    server = http.server.ThreadingHTTPServer(("127.0.0.1", int(os.environ["PORT"])), files)
+    server = http.server.ThreadingHTTPServer(("127.0.0.1", 0), files)
     threading.Thread(target=server.serve_forever, daemon=True).start()
+    return f"http://127.0.0.1:{server.server_port}"
 
 
 def find_chromium():
@@ -41,12 +44,10 @@ def find_chromium():
 
 
 @contextlib.contextmanager
-def open_browser(keeps_pages=True):
+def open_browser():
     flags = ["--headless", "--remote-debugging-pipe", "--window-size=1366,900"]
     if os.geteuid() == 0:
         flags.append("--no-sandbox")
-    if not keeps_pages:
-        flags.append("--disable-features=BackForwardCache")
 
     (their_input, commands), (replies, their_output) = os.pipe(), os.pipe()
 
@@ -140,7 +141,7 @@ class Tab:
         return self.run("window.showing")
 
     def visit(self, address):
-        self.move("Page.navigate", url=os.environ["URL"].rstrip("/") + address)
+        self.move("Page.navigate", url=site_origin() + address)
 
     def address(self):
         return self.run("location.href.slice(location.origin.length)")

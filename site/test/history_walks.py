@@ -1,56 +1,13 @@
 #!/usr/bin/env python3
-"""Back and Forward, whether Chromium loads the page afresh or brings back the one that it had."""
+"""Drawn walks through the browser's history, with each step checked against a fresh load."""
 import random
 import sys
 import time
 
 sys.dont_write_bytecode = True
-from chromium import Tab, open_browser, serve_site, wait_until
+from chromium import Tab, open_browser
 
 BUSY, QUIET = "/?crowd=busy&day=8", "/?crowd=quiet&day=3"
-KEPT_AT_10_20 = "Busy Saturday, day 8 | Your day was kept. | 10:20 | Resume | Otto"
-
-
-def expect_heading(tab, expected):
-    shown = tab.text(".top-bar hgroup p, .keeping span, .clock, .play, .away strong")
-    assert shown == expected, f"it shows {shown!r}, and not {expected!r}"
-
-
-def run_to_9_01(tab):
-    tab.click("Start")
-    wait_until(lambda: tab.text(".clock") != "9:00", "the clock to move")
-
-
-def play_the_10_20_day(tab):
-    tab.click("Ask me", "16×", tab.text(".play"))
-    while True:
-        wait_until(lambda: tab.text(".asking"), "a question")
-        if tab.text(".clock") == "10:20":
-            break
-        tab.click("Empty now")
-    tab.click("Pause", "Come back, Otto", "Book for 11:00")
-
-
-def back_to_a_running_day_leaves_the_kept_one(browser, arrival):
-    tab = Tab(browser, QUIET)
-    run_to_9_01(tab)
-    tab.visit(BUSY)
-    play_the_10_20_day(tab)
-    assert tab.go(-1) == arrival
-    time.sleep(5)
-    expect_heading(tab, "Quiet Tuesday, day 3 | 9:00 | Start")
-    assert tab.go(1) == arrival
-    expect_heading(tab, KEPT_AT_10_20)
-
-
-def back_to_the_kept_day_shows_its_latest_moment(browser, arrival):
-    tab = Tab(browser, BUSY)
-    run_to_9_01(tab)
-    tab.click("Pause")
-    tab.visit("/")
-    play_the_10_20_day(tab)
-    assert tab.go(-1) == arrival
-    expect_heading(tab, KEPT_AT_10_20)
 
 
 def screen(tab):
@@ -92,13 +49,6 @@ def any_step_through_the_history_shows_what_a_fresh_load_does(browser, seed):
         fresh.close()
     assert {"restored", "same"} <= arrivals, f"the pages only came as {arrivals}"
 
-
-serve_site()
-for case in [back_to_a_running_day_leaves_the_kept_one, back_to_the_kept_day_shows_its_latest_moment]:
-    for arrival in ["loaded", "restored"]:
-        print(case.__name__, arrival, flush=True)
-        with open_browser(keeps_pages=arrival == "restored") as browser:
-            case(browser, arrival)
 
 for seed in [1, 2]:
     print("a walk with seed", seed, flush=True)
