@@ -57,3 +57,13 @@ pub fn book(tab: BrowserTab, name: Str, time: Str? = none) {
   if time is some(chosen) { tab.click(css(".offer strong", text: chosen)) }
   tab.click(css("dialog .primary"))
 }
+
+// Plays busy day 8 on to its 10:20 question, pauses, and books Otto.
+pub fn play_the_10_20_day(tab: BrowserTab) {
+  tab.set_frame_rate(4)
+  for button in ["Ask me", "16×"] { tab.click(button) }
+  tab.click(css(".play"))
+  take_advice_until(tab, "10:20")
+  tab.click("Pause")
+  book(tab, "Otto", time: "11:00")
+}

@@ -1,4 +1,5 @@
 // The page's state: the day that's being played, the clock that drives it, and the browser's copy.
+import browser
 import router
 import ./game { Game, Move, is_possible }
 import ./growers { Crowd, DayNumber, Grower, Plan }
@@ -21,6 +22,9 @@ pub var control = @opened.control
 pub var notice: Notice? = @opened.notice
 pub var prompt: Prompt? = none
 var is_playing = false
+
+// The views start over when this changes, as they would at a reload.
+pub var times_reopened = 0
 
 pub live contest = @game.contest
 pub live today = @contest.owner.day
@@ -66,7 +70,36 @@ fn plan_in_address() -> Plan? {
 fn put_in_address(plan: Plan) { router.replace("?crowd={plan.crowd.name}&day={plan.number}") }
 
 task name_kept_day {
+  restart on @times_reopened
+
   if @notice == :brought_back { put_in_address(@contest.plan) }
+}
+
+// Back and Forward may bring back a page as it was left, or change its address without loading it.
+task follow_history {
+  window.on_pageshow(event => if event.persisted { reopen() })
+  window.on_popstate(_ => reopen())
+}
+
+// Shows what a reload would.
+fn reopen() {
+  claim Storage.set never called
+
+  @is_playing = false
+  close_prompt()
+  (stored, named) = (Storage.get(:local, storage_key), plan_in_address())
+
+  // While the browser won't save, this page has the only copy of its day.
+  if @notice == :unsaved and stored is none and (named else @contest.plan) == @contest.plan {
+    return
+  }
+
+  @opened = kept.opening(stored, named)
+  @game = @opened.game
+  @speed = @opened.speed
+  @control = @opened.control
+  @notice = @opened.notice
+  @times_reopened += 1
 }
 
 fn play(move: Move) {

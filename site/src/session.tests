@@ -1,5 +1,7 @@
 import test_tabs { BrowserTab, css, wait }
-import ./page_helpers { open_page, play_to_first_question, skip_to_closing, text_of }
+import ./page_helpers {
+  open_page, play_the_10_20_day, play_to_first_question, skip_to_closing, text_of,
+}
 
 with test_tabs
 
@@ -205,4 +207,71 @@ test "a long day that's reloaded again and again on the clock still matches the 
 
   expect text_of(tab, ".clock, .report h2") == "15:48 | You matched the console"
   expect text_of(tab, ".summary").starts_with("You pressed 2,574.4 L")
+}
+
+fn expect_the_10_20_day_came_back(tab: BrowserTab) {
+  wait(5s)
+  expect heading(tab) == "Busy Saturday, day 8 | Your day was kept. | 10:20"
+  expect text_of(tab, ".play, .away strong") == "Resume | Otto"
+}
+
+// site/test/back_and_forward.py has these two cases for a page that the browser brings back.
+test "Back to a day that was running opens it at 9:00, and leaves the kept one" {
+  tab = open_page(quiet_address)
+  tab.click("Start")
+  wait(2.5s)
+  tab.visit(busy_address)
+  play_the_10_20_day(tab)
+  tab.back()
+  wait(5s)
+  expect heading(tab) == "Quiet Tuesday, day 3 | 9:00"
+  tab.forward()
+  expect_the_10_20_day_came_back(tab)
+}
+
+test "Back to the kept day shows its latest moment" {
+  tab = open_page(busy_address)
+  tab.click("Start")
+  wait(2.5s)
+  tab.click("Pause")
+  tab.visit("/")
+  play_the_10_20_day(tab)
+  tab.back()
+  expect_the_10_20_day_came_back(tab)
+}
+
+test "Back to another day's address opens that day, even if the page isn't loaded again" {
+  tab = at_first_question()
+  tab.visit("{busy_address}#top")
+  for button in ["New day", "Set up the press", "1×", "Start"] { tab.click(button) }
+  wait(2.5s)
+  tab.back()
+  wait(5s)
+  expect heading(tab) == "Busy Saturday, day 8 | 9:00"
+  tab.forward()
+  wait(5s)
+  expect heading(tab) == "Busy Saturday, day 9 | Your day was kept. | 9:01"
+}
+
+test "Back leaves a day that the browser wouldn't save on screen, and stopped" {
+  tab = open_page(busy_address)
+  tab.set_storage_full(true)
+  tab.visit("{busy_address}#top")
+  tab.click("Start")
+  wait(2.5s)
+  tab.back()
+  wait(5s)
+  expect heading(tab) == "Busy Saturday, day 8 | {warning} | 9:01" and tab.is_visible("Resume")
+}
+
+test "Back starts the views over, as a reload does, and the keys still work" {
+  tab = open_page(busy_address)
+  skip_to_closing(tab)
+  tab.visit("{busy_address}#top")
+  for button in ["Yield", "How it works"] { tab.click(button) }
+  expect text_of(tab, "[aria-sort$=scending]") == "Yield"
+  tab.back()
+  expect text_of(tab, "[aria-sort$=scending]") == "No." and tab.count(css("dialog")) == 0
+  tab.press("u")
+  expect heading(tab) == "Busy Saturday, day 8 | 9:00"
 }
