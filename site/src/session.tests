@@ -275,3 +275,42 @@ test "Back starts the views over, as a reload does, and the keys still work" {
   tab.press("u")
   expect heading(tab) == "Busy Saturday, day 8 | 9:00"
 }
+
+const different = "A different day is kept. Playing here will replace it."
+
+test "a tab that was hidden stays paused, and says that a different day is kept" {
+  quiet = open_page(quiet_address)
+  quiet.click("Start")
+  (running_time, time) = each((0s, "9:00"), (2.5s, "9:01"))
+  wait(running_time)
+  quiet.hide()
+  busy = open_page(busy_address)
+  play_the_10_20_day(busy)
+
+  quiet.show()
+  wait(5s)
+  expect heading(quiet) == "Quiet Tuesday, day 3 | {different} | {time}"
+  expect text_of(quiet, ".play") == "Resume"
+  busy.reload()
+  expect_the_10_20_day_came_back(busy)
+}
+
+test "the notice is in whichever tab wasn't played last" {
+  (first, second) = (open_page(busy_address), open_page(busy_address))
+  play_the_10_20_day(first)
+  expect heading(first) == "Busy Saturday, day 8 | 10:20"
+  expect heading(second) == "Busy Saturday, day 8 | {different} | 9:00"
+
+  second.click("Start")
+  wait(2.5s)
+  second.click("Pause")
+  expect heading(first) == "Busy Saturday, day 8 | {different} | 10:20"
+  expect heading(second) == "Busy Saturday, day 8 | 9:01"
+
+  first.click("Empty now")
+  expect heading(first) == "Busy Saturday, day 8 | 10:20"
+  expect heading(second) == "Busy Saturday, day 8 | {different} | 9:01"
+  first.reload()
+  expect_the_10_20_day_came_back(first)
+  expect text_of(first, ".verdict h2") == "Emptying the press"
+}
