@@ -1,0 +1,81 @@
+// Two tabs of one browser, against a plain model of whose day is kept and whose clock runs.
+import test_tabs { BrowserTab, css, wait }
+import ./page_helpers { open_page, text_of }
+
+with test_tabs
+
+type Which = Int where 0 <= it <= 1
+type Deed = press_play | send_home | new_day | choose_speed | hide | show | reload
+type Deeds = List<(Which, Deed)> where it.size <= 12
+
+// The tabs have different crowds, so they never show the same day.
+const crowds: List<Text> = ["busy", "quiet"]
+
+data Model { running: Which? = none, kept: Which? = none }
+
+fn Model.play(edit self, which: Which) {
+  @kept = which
+  if @running != which { @running = none }
+}
+
+fn Model.stop(edit self, which: Which) {
+  if @running == which { @running = none }
+}
+
+fn carry_out(deed: Deed, tab: BrowserTab, which: Which, edit model: Model) {
+  if deed != :hide { tab.show() }
+  match deed {
+    :press_play => {
+      tab.click(css(".play"))
+      if model.running == which {
+        model.stop(which)
+      } else {
+        model = Model { running: which, kept: which }
+      }
+    }
+    :send_home => if tab.texts(css(".waiting strong")).first() is some(name) {
+      for button in ["Send {name} home", "Send home"] { tab.click(button) }
+      model.play(which)
+    }
+    :new_day => {
+      for button in ["New day", "Set up the press"] { tab.click(button) }
+      model.stop(which)
+
+      // A tab that's running keeps its day again at the next tick.
+      model.kept = model.running
+    }
+    :choose_speed => tab.click("4×")
+    :hide => {
+      tab.hide()
+      model.stop(which)
+    }
+    :show => return
+    :reload => {
+      tab.reload()
+      model.stop(which)
+    }
+  }
+}
+
+test "only playing changes the kept day, and a tab whose day isn't kept is paused and says so" (
+  deeds: Deeds,
+) {
+  set_time_limit(120s)
+  tabs = crowds.map(crowd => open_page("/?crowd={crowd}&day=8"))
+  var model = Model {}
+  for (which, deed) in deeds {
+    before = tabs[0].stored(:local, "day")
+    was_still = model.running is none
+    carry_out(deed, tabs[which], which, edit model)
+    wait(1s)
+
+    stored = tabs[0].stored(:local, "day")
+    if was_still and deed is :hide | :show | :reload { expect stored == before }
+    expect crowds.find_where(crowd => stored?.contains(crowd) else false) == model.kept
+    for place, tab in tabs {
+      expect (text_of(tab, ".play") == "Pause") == (model.running == place)
+      expect tab.is_visible("A different day is kept. Playing here will replace it.")
+        == (model.kept == 1 - place)
+    }
+  }
+}
