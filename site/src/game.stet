@@ -155,6 +155,43 @@ pub fn replay(plan: Plan, history: [Run]) -> Game? {
   Game { contest, history }
 }
 
+// Gives what `replay` does. If the history goes on from a known game's, only the rest is played.
+pub fn replay_from(known: Game, plan: Plan, history: [Run]) -> Game? {
+  claim (result is none) == (replayed(plan, history) is none)
+  claim if result is some(game) { game.contest.plan == plan and game.history == history }
+
+  // The known game's last run may have grown since.
+  settled = max(known.history.size - 1, 0)
+  if plan == known.contest.plan and history.starts_with(known.history[..settled]) {
+    var game = copy known
+    for place in settled..history.size {
+      for _ in (known.history.get(place)?.times else 0)..history[place].times {
+        if not game.play(history[place].move) { return replay(plan, history) }
+      }
+    }
+
+    if game.contest.plan == plan and game.history == history { return game }
+  }
+
+  replay(plan, history)
+}
+
+// Whether two games have one day at the same moment, with the same decisions. Who was to empty the
+// press only counts if it made a difference.
+pub fn Game.is_same_day(self, other: Game) -> Bool {
+  timed_moves(@history) == timed_moves(other.history) and @contest == other.contest
+}
+
+// Each of the owner's moves, with the number of ticks before it.
+fn timed_moves(history: [Run]) -> List<(Int, Move)> {
+  var ticks = 0, moves = List<(Int, Move)>()
+  for run in history {
+    if run.move is :tick(_) { ticks += run.times } else { moves.push((ticks, run.move)) }
+  }
+
+  moves
+}
+
 // What a history means
 
 fn morning(plan: Plan) -> Contest? { Contest(plan) }

@@ -1,7 +1,7 @@
 // What the browser keeps of a day. It has the moves and not their results, so a day that's brought
 // back was made by the same rules as any other, whatever was written here.
 import json { Json }
-import ./game { Game, Run, replay, replayed }
+import ./game { Game, Run, replay, replay_from, replayed }
 import ./growers { Plan }
 import ./settings { Control, Speed }
 
@@ -29,6 +29,16 @@ pub fn text_for(game: Game, speed: Speed, control: Control) -> Text {
 pub fn has_game(text: Str, game: Game) -> Bool {
   kept = json.try_decode<Kept>(text) else return false
   kept.plan == game.contest.plan and kept.history == game.history
+}
+
+// The day that the text would bring back. Another tab saves at every tick, so it pays to start from
+// a game that's likely to be near it.
+pub fn game_in(stored: Text?, near: Game) -> Game? {
+  claim (result is none) == (opening(stored, none).notice != :brought_back)
+  claim if result is some(game) { identical(game, opening(stored, none).game) }
+
+  kept = try json.try_decode<Kept>(try stored)
+  replay_from(near, kept.plan, kept.history)
 }
 
 // `named` is the day that the address names, if it names one.

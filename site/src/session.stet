@@ -10,9 +10,12 @@ import ./units { Ticks }
 // The clock waits while one of these dialogs is open.
 pub type Prompt = send_home(Grower) | come_back(Grower) | finish | new_day | help
 
+// A clock that's interrupted was stopped by the page, and not by the owner.
+type ClockState = paused | playing | interrupted
+
 const storage_key = "day"
 
-// A hidden tab gets no frames, so a longer gap than this counts as a short one.
+// A browser may hold frames back, so a longer gap than this counts as a short one.
 const longest_frame_ms = 250.0
 
 var opened = kept.opening(Storage.get(:local, storage_key), plan_in_address())
@@ -21,7 +24,12 @@ pub var speed = @opened.speed
 pub var control = @opened.control
 pub var notice: Notice? = @opened.notice
 pub var prompt: Prompt? = none
-var is_playing = false
+var clock = ClockState.paused
+
+// What the browser was keeping when this tab last looked, and its day if that isn't the one on
+// screen.
+var kept_text: Text? = none
+var other_game: Game? = none
 
 // The views start over when this changes, as they would at a reload.
 pub var times_reopened = 0
@@ -30,9 +38,11 @@ pub live contest = @game.contest
 pub live today = @contest.owner.day
 pub live advice = @today.advice()
 pub live is_over = @contest.is_over()
-pub live is_paused = not @is_playing
+pub live is_paused = @clock != :playing
+pub live is_yet_to_start = @clock == :paused and @today.now == 0
 pub live is_asking = @control == :ask and @today.is_due(:console)
-pub live is_running = @is_playing and @prompt is none and not @is_asking and not @is_over
+pub live is_running = not @is_paused and @prompt is none and not @is_asking and not @is_over
+pub live is_other_day_kept = @other_game is not none
 
 // Nobody wants to watch an empty yard, so a lull passes at the top speed.
 live ticks_per_second = (if @today.is_quiet() { Speed.fastest } else { @speed }).ticks_per_second
@@ -50,6 +60,9 @@ task run_clock {
     now = await Window.next_frame()
     seconds_owed += min(now - last_frame, longest_frame_ms) / 1000.0
     last_frame = now
+
+    // News of another tab's save may still be on its way, and a tick would write over it.
+    look_at_kept_day()
 
     // One frame may hold several ticks, and a question has to stop the clock between two of them.
     while seconds_owed >= 1.0 / @ticks_per_second and @is_running {
@@ -85,7 +98,7 @@ task follow_history {
 fn reopen() {
   claim Storage.set never called
 
-  @is_playing = false
+  @clock = :paused
   close_prompt()
   (stored, named) = (Storage.get(:local, storage_key), plan_in_address())
 
@@ -100,6 +113,46 @@ fn reopen() {
   @control = @opened.control
   @notice = @opened.notice
   @times_reopened += 1
+  note_kept_text(none)
+  look_at_kept_day()
+}
+
+task follow_other_tabs {
+  look_at_kept_day()
+  window.on_storage(_ => look_at_kept_day())
+  document.on_visibilitychange(_ => {
+    if not Window.is_visible() { interrupt() }
+
+    // A hidden tab may be frozen, and hear nothing.
+    look_at_kept_day()
+  })
+}
+
+fn look_at_kept_day() {
+  claim Storage.set never called
+
+  text = Storage.get(:local, storage_key)
+  if text == @kept_text { return }
+
+  found = kept.game_in(text, @other_game else @game)
+  is_on_screen = found?.is_same_day(@game) else false
+  was_other_day_kept = @is_other_day_kept
+  @kept_text = text
+  @other_game = if is_on_screen { none } else { found }
+  if not is_on_screen and @notice == :brought_back { @notice = none }
+
+  // A tab that has just been set going to replace another day mustn't give way to it.
+  if @is_other_day_kept and not was_other_day_kept and not @game.history.is_empty() { interrupt() }
+}
+
+// The text is this tab's own, so it isn't another day.
+fn note_kept_text(text: Text?) {
+  @kept_text = text
+  @other_game = none
+}
+
+fn interrupt() {
+  if @clock == :playing { @clock = :interrupted }
 }
 
 fn play(move: Move) {
@@ -112,7 +165,8 @@ fn keep_played_day() {
 }
 
 fn keep_day() {
-  if Storage.set(:local, storage_key, kept.text_for(@game, @speed, @control)) { return }
+  text = kept.text_for(@game, @speed, @control)
+  if Storage.set(:local, storage_key, text) { return note_kept_text(text) }
 
   // An older copy would come back as if it were the day that the owner left.
   drop_kept_day()
@@ -125,18 +179,23 @@ fn keep_settings() {
 }
 
 // This only fails in a browser that allows no storage, where there's nothing to drop.
-fn drop_kept_day() { _ = Storage.set(:local, storage_key, none) }
+fn drop_kept_day() {
+  _ = Storage.set(:local, storage_key, none)
+  note_kept_text(none)
+}
 
 pub fn begin_day(plan: Plan) {
   @game = Game(plan)
-  @is_playing = false
+  @clock = :paused
   @notice = none
   close_prompt()
   drop_kept_day()
   put_in_address(plan)
 }
 
-pub fn toggle_clock() { @is_playing = not @is_playing }
+pub fn toggle_clock() {
+  @clock = if @is_paused { :playing } else { :paused }
+}
 
 pub fn set_speed(chosen: Speed) {
   @speed = chosen
@@ -173,7 +232,7 @@ pub fn finish_day() {
 
 pub fn undo() {
   if not @game.undo() { return }
-  @is_playing = false
+  @clock = :paused
   keep_played_day()
 }
 

@@ -7,6 +7,7 @@ with test_tabs
 
 const busy_address = "/?crowd=busy&day=8"
 const quiet_address = "/?crowd=quiet&day=3"
+const different = "A different day is kept. Playing here will replace it."
 
 fn at_first_question() -> BrowserTab {
   tab = open_page(busy_address)
@@ -89,7 +90,7 @@ test "a grower who was sent home stays home" {
 test "another day only replaces the kept one once it's played" {
   tab = at_first_question()
   tab.visit(quiet_address)
-  expect heading(tab) == "Quiet Tuesday, day 3 | 9:00"
+  expect heading(tab) == "Quiet Tuesday, day 3 | {different} | 9:00"
 
   // None of these moves the clock, and there's nothing in the press yet.
   for key in ["3", "e", "l"] { tab.press(key) }
@@ -100,7 +101,7 @@ test "another day only replaces the kept one once it's played" {
   tab.visit(quiet_address)
   skip_to_closing(tab)
   tab.visit(busy_address)
-  expect heading(tab) == "Busy Saturday, day 8 | 9:00"
+  expect heading(tab) == "Busy Saturday, day 8 | {different} | 9:00"
 
   // The link has to bring a friend the same growers.
   tab.visit("/?crowd=mob")
@@ -111,9 +112,9 @@ test "another day only replaces the kept one once it's played" {
 test "half an address names a day, as it always has" {
   tab = at_first_question()
   tab.visit("/?crowd=quiet")
-  expect heading(tab) == "Quiet Tuesday, day 8 | 9:00"
+  expect heading(tab) == "Quiet Tuesday, day 8 | {different} | 9:00"
   tab.visit("/?day=3")
-  expect heading(tab) == "Busy Saturday, day 3 | 9:00"
+  expect heading(tab) == "Busy Saturday, day 3 | {different} | 9:00"
 }
 
 test "New day and Next day drop the kept day at once" {
@@ -128,17 +129,17 @@ test "New day and Next day drop the kept day at once" {
 
 test "two tabs go on with their own days, and the last one played is kept" {
   (busy, quiet) = (open_page(busy_address), open_page(quiet_address))
-  for tab in [busy, quiet] { tab.click("Start") }
+  busy.click("Start")
   wait(4.5s)
-  busy.click("Pause")
-  wait(4s)
+  quiet.click("Start")
+  wait(8.5s)
   quiet.click("Pause")
   busy.click("By hand")
-  expect heading(busy) == "Busy Saturday, day 8 | 9:02"
+  expect heading(busy) == "Busy Saturday, day 8 | {different} | 9:02" and busy.is_visible("Resume")
   expect heading(open_page()) == "Quiet Tuesday, day 3 | Your day was kept. | 9:04"
 
   for button in ["Send Nell home", "Send home"] { busy.click(button) }
-  expect heading(quiet) == "Quiet Tuesday, day 3 | 9:04"
+  expect heading(quiet) == "Quiet Tuesday, day 3 | {different} | 9:04"
   quiet.close()
   expect heading(open_page()) == "Busy Saturday, day 8 | Your day was kept. | 9:02"
 }
@@ -224,7 +225,7 @@ test "Back to a day that was running opens it at 9:00, and leaves the kept one" 
   play_the_10_20_day(tab)
   tab.back()
   wait(5s)
-  expect heading(tab) == "Quiet Tuesday, day 3 | 9:00"
+  expect heading(tab) == "Quiet Tuesday, day 3 | {different} | 9:00"
   tab.forward()
   expect_the_10_20_day_came_back(tab)
 }
@@ -247,7 +248,7 @@ test "Back to another day's address opens that day, even if the page isn't loade
   wait(2.5s)
   tab.back()
   wait(5s)
-  expect heading(tab) == "Busy Saturday, day 8 | 9:00"
+  expect heading(tab) == "Busy Saturday, day 8 | {different} | 9:00"
   tab.forward()
   wait(5s)
   expect heading(tab) == "Busy Saturday, day 9 | Your day was kept. | 9:01"
@@ -276,9 +277,8 @@ test "Back starts the views over, as a reload does, and the keys still work" {
   expect heading(tab) == "Busy Saturday, day 8 | 9:00"
 }
 
-const different = "A different day is kept. Playing here will replace it."
-
 test "a tab that was hidden stays paused, and says that a different day is kept" {
+  set_time_limit(120s)
   quiet = open_page(quiet_address)
   quiet.click("Start")
   (running_time, time) = each((0s, "9:00"), (2.5s, "9:01"))
@@ -296,6 +296,7 @@ test "a tab that was hidden stays paused, and says that a different day is kept"
 }
 
 test "the notice is in whichever tab wasn't played last" {
+  set_time_limit(120s)
   (first, second) = (open_page(busy_address), open_page(busy_address))
   play_the_10_20_day(first)
   expect heading(first) == "Busy Saturday, day 8 | 10:20"
@@ -313,4 +314,68 @@ test "the notice is in whichever tab wasn't played last" {
   first.reload()
   expect_the_10_20_day_came_back(first)
   expect text_of(first, ".verdict h2") == "Emptying the press"
+}
+
+test "of two tabs that are started at once, just one goes on, and its day is kept" {
+  tabs = [open_page(busy_address), open_page(quiet_address)]
+  for tab in tabs { tab.click("Start") }
+  wait(4.5s)
+  expect tabs.count(tab => tab.is_visible("Pause")) == 1
+  for tab in tabs { expect tab.is_visible(different) == tab.is_visible("Resume") }
+}
+
+test "a clock that's waiting for an answer or a dialog is paused too" {
+  tab = at_first_question()
+  has_dialog = each(false, true)
+  if has_dialog {
+    for button in ["Empty now", "How it works"] { tab.click(button) }
+  }
+
+  if each(false, true) {
+    tab.hide()
+    tab.show()
+  } else {
+    skip_to_closing(open_page(quiet_address))
+  }
+
+  tab.click(if has_dialog { "Back to the press" } else { "Empty now" })
+  wait(5s)
+  expect text_of(tab, ".clock, .play") == "9:08 | Resume"
+}
+
+test "the notice goes when the kept day is dropped, or is undone to the one on screen" {
+  first = at_first_question()
+  second = open_page()
+  second.click("1×")
+  expect heading(first) == "Busy Saturday, day 8 | 9:08" and first.is_visible("Pause")
+  expect heading(second) == "Busy Saturday, day 8 | Your day was kept. | 9:08"
+
+  first.click("Empty now")
+  expect heading(second) == "Busy Saturday, day 8 | {different} | 9:08"
+  buttons: List<Str> = each(["Undo Empty now at 9:08"], ["New day", "Set up the press"])
+  for button in buttons { first.click(button) }
+  expect heading(second) == "Busy Saturday, day 8 | 9:08"
+}
+
+test "a save that the tab didn't hear of is found as it's shown, or before its next tick" {
+  tab = at_first_question()
+  text = tab.stored(:local, storage_key)
+  tab.visit(quiet_address)
+  tab.click("Start")
+  wait(2.5s)
+  is_hidden = each(false, true)
+  if is_hidden { tab.hide() }
+  tab.store(:local, storage_key, text, is_heard: false)
+  if is_hidden { tab.show() }
+  wait(5s)
+  expect heading(tab) == "Quiet Tuesday, day 3 | {different} | 9:01"
+  expect tab.stored(:local, storage_key) == text
+}
+
+test "text that wouldn't open isn't a different day" {
+  tab = at_first_question()
+  text = tab.stored(:local, storage_key) else panic("nothing was kept")
+  tab.visit(quiet_address)
+  tab.store(:local, storage_key, each("nonsense", text.replace("52", "9223372036854775807")))
+  expect heading(tab) == "Quiet Tuesday, day 3 | 9:00"
 }

@@ -1,4 +1,5 @@
 // Two tabs of one browser, against a plain model of whose day is kept and whose clock runs.
+import random
 import test_tabs { BrowserTab, css, wait }
 import ./page_helpers { open_page, text_of }
 
@@ -6,7 +7,6 @@ with test_tabs
 
 type Which = Int where 0 <= it <= 1
 type Deed = press_play | send_home | new_day | choose_speed | hide | show | reload
-type Deeds = List<(Which, Deed)> where it.size <= 12
 
 // The tabs have different crowds, so they never show the same day.
 const crowds: List<Text> = ["busy", "quiet"]
@@ -57,13 +57,16 @@ fn carry_out(deed: Deed, tab: BrowserTab, which: Which, edit model: Model) {
   }
 }
 
-test "only playing changes the kept day, and a tab whose day isn't kept is paused and says so" (
-  deeds: Deeds,
-) {
+// Two tabs are too slow for hundreds of generated runs, so this takes a few long ones.
+test "only playing changes the kept day, and a tab whose day isn't kept is paused and says so" {
   set_time_limit(120s)
+  var rng = random.new(each(1, 2, 3))
   tabs = crowds.map(crowd => open_page("/?crowd={crowd}&day=8"))
+  for tab in tabs { tab.set_frame_rate(4) }
   var model = Model {}
-  for (which, deed) in deeds {
+  for _ in 0..50 {
+    which: Which = rng.below(2)
+    deed = if rng.below(4) == 0 { Deed.press_play } else { Deed.all[rng.below(Deed.all.size)] }
     before = tabs[0].stored(:local, "day")
     was_still = model.running is none
     carry_out(deed, tabs[which], which, edit model)

@@ -7,6 +7,7 @@ sys.dont_write_bytecode = True
 from chromium import Tab, open_browser, wait_until
 
 BUSY, QUIET = "/?crowd=busy&day=8", "/?crowd=quiet&day=3"
+DIFFERENT = "A different day is kept. Playing here will replace it."
 KEPT_AT_10_20 = "Busy Saturday, day 8 | Your day was kept. | 10:20 | Resume | Otto"
 
 
@@ -37,7 +38,7 @@ def back_to_a_running_day_leaves_the_kept_one(browser):
     play_the_10_20_day(tab)
     assert tab.go(-1) == "restored"
     time.sleep(5)
-    expect_heading(tab, "Quiet Tuesday, day 3 | 9:00 | Start")
+    expect_heading(tab, f"Quiet Tuesday, day 3 | {DIFFERENT} | 9:00 | Start")
     assert tab.go(1) == "restored"
     expect_heading(tab, KEPT_AT_10_20)
 

@@ -14,6 +14,9 @@ hgroup { display: flex; flex-wrap: wrap; align-items: baseline; gap: 0 0.75rem; 
 h1 { font-size: 1.6rem; }
 hgroup p { margin: 0; color: var(--muted-foreground); }
 
+/* A long notice takes two lines, so the controls don't jump to another row when it goes. */
+.keeping { flex: 1 1 12rem; max-width: max-content; }
+
 /* While it's empty it takes no room, but a screen reader still listens to it. */
 .keeping:not(:has(span)) { position: absolute; }
 .keeping span { height: auto; font-size: 0.8125rem; white-space: normal; }
@@ -26,7 +29,7 @@ hgroup p { margin: 0; color: var(--muted-foreground); }
   .top-bar { top: -2.4rem; }
   h1 { font-size: 1.35rem; }
   hgroup p { font-size: 0.8125rem; }
-  .keeping { flex-basis: 100%; }
+  .keeping { flex-basis: 100%; max-width: none; }
   .row { --gap: 0.15rem; flex: 1 1 100%; justify-content: space-between; }
   .row button { padding-inline: 0.45rem; }
   .clock { min-width: 2.9rem; font-size: 1.15rem; text-align: start; }

@@ -19,6 +19,9 @@ pub view TopBar() {
           {wording.about_keeping(notice)}
         </span>
       }
+      if session.is_other_day_kept {
+        <span class="badge warning">"A different day is kept. Playing here will replace it."</span>
+      }
     </p>
     <div class="row">
       <p class="clock number">{format.time_of_day(session.today.now)}</p>
@@ -63,7 +66,7 @@ view PlayButton() {
         "Closed"
       } else if not session.is_paused {
         "Pause"
-      } else if session.today.now == 0 {
+      } else if session.is_yet_to_start {
         "Start"
       } else {
         "Resume"
