@@ -1,5 +1,5 @@
-import test_tabs { css, wait }
-import ../page_helpers { open_page, skip_to_closing, text_of }
+import test_tabs { BrowserTab, css, wait }
+import ../page_helpers { book, open_page, play_the_10_20_day, skip_to_closing, text_of }
 
 with test_tabs
 
@@ -47,4 +47,30 @@ test "the report leads to the same day afresh, or to the next" {
   skip_to_closing(tab)
   tab.click("Next day")
   expect tab.is_visible("Quiet Tuesday, day 4") and tab.is_visible("Open the press")
+}
+
+const played = "The day that you’re playing will be dropped."
+const other = "The kept day will be dropped."
+
+fn warnings(tab: BrowserTab) -> List<Text> {
+  tab.click("New day")
+  shown = tab.texts(css("dialog .warning"))
+  tab.click("Cancel")
+  shown
+}
+
+test "a booking at 9:00 is warned of" {
+  tab = open_page("/?crowd=busy&day=8")
+  expect warnings(tab) == []
+  book(tab, "Nell")
+  expect warnings(tab) == [played]
+}
+
+test "a different day that's kept is warned of, and Cancel leaves it" {
+  tab = open_page()
+  play_the_10_20_day(tab)
+  tab.visit("/?crowd=quiet&day=3")
+  expect warnings(tab) == [other]
+  tab.visit("/?crowd=busy&day=8")
+  expect text_of(tab, ".clock, .away strong") == "10:20 | Otto"
 }
