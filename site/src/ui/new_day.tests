@@ -74,3 +74,45 @@ test "a different day that's kept is warned of, and Cancel leaves it" {
   tab.visit("/?crowd=busy&day=8")
   expect text_of(tab, ".clock, .away strong") == "10:20 | Otto"
 }
+
+type Played = not_at_all | settings | tick | drag | send_home | book | undo | to_the_end
+
+fn play(tab: BrowserTab, how: Played) {
+  match how {
+    :not_at_all => return
+    :settings => for button in ["4×", "By hand"] { tab.click(button) }
+    :tick => {
+      tab.click("Start")
+      wait(0.5s)
+      tab.click("Pause")
+    }
+    :drag => tab.drag(css(".who strong", text: "Nell"), css(".at-press"))
+    :send_home => for button in ["Send Nell home", "Send home"] { tab.click(button) }
+    :book => book(tab, "Nell")
+    :undo => {
+      skip_to_closing(tab)
+      tab.press("u")
+    }
+    :to_the_end => skip_to_closing(tab)
+  }
+}
+
+test "however a day was played, New day warns of all that it would drop, and of nothing else" {
+  set_time_limit(120s)
+  tab = open_page("/?crowd=busy&day=8")
+  how = each(Played.all)
+  play(tab, how)
+  is_kept = how is not :not_at_all | :settings
+  on_screen: List<Text> = if is_kept and how != :to_the_end { [played] } else { [] }
+  expect warnings(tab) == on_screen
+  tab.reload()
+  expect warnings(tab) == on_screen
+
+  elsewhere = open_page("/?crowd=quiet&day=3")
+  expect warnings(elsewhere) == (if is_kept { [other] } else { [] })
+  skip_to_closing(elsewhere)
+  expect warnings(tab) == on_screen + [other]
+
+  for button in ["New day", "Set up the press"] { tab.click(button) }
+  expect warnings(tab) == [] and warnings(elsewhere) == []
+}
