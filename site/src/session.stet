@@ -25,6 +25,7 @@ pub var control = @opened.control
 pub var notice: Notice? = @opened.notice
 pub var prompt: Prompt? = none
 var clock = ClockState.paused
+pub var has_been_played = @opened.notice == :brought_back
 
 // What the browser was keeping when this tab last looked, and its day if that isn't the one on
 // screen.
@@ -112,6 +113,7 @@ fn reopen() {
   @speed = @opened.speed
   @control = @opened.control
   @notice = @opened.notice
+  @has_been_played = @opened.notice == :brought_back
   @times_reopened += 1
   note_kept_text(none)
   look_at_kept_day()
@@ -142,7 +144,7 @@ fn look_at_kept_day() {
   if not is_on_screen and @notice == :brought_back { @notice = none }
 
   // A tab that has just been set going to replace another day mustn't give way to it.
-  if @is_other_day_kept and not was_other_day_kept and not @game.history.is_empty() { interrupt() }
+  if @is_other_day_kept and not was_other_day_kept and @has_been_played { interrupt() }
 }
 
 // The text is this tab's own, so it isn't another day.
@@ -160,6 +162,7 @@ fn play(move: Move) {
 }
 
 fn keep_played_day() {
+  @has_been_played = true
   @notice = none
   keep_day()
 }
@@ -186,6 +189,7 @@ fn drop_kept_day() {
 
 pub fn begin_day(plan: Plan) {
   @game = Game(plan)
+  @has_been_played = false
   @clock = :paused
   @notice = none
   close_prompt()

@@ -30,9 +30,10 @@ pub view NewDay() {
           "From 1 to 9999. The same number always brings the same growers, and so does this page’s link."
         </small>
       </label>
-      if session.today.now > 0 and not session.is_over {
+      if session.has_been_played and not session.is_over {
         <p class="alert warning">"The day that you’re playing will be dropped."</p>
       }
+      if session.is_other_day_kept { <p class="alert warning">"The kept day will be dropped."</p> }
       <footer>
         <button type="button" on.click={session.close_prompt()}>"Cancel"</button>
         <button class="primary" disabled={@number is none}>"Set up the press"</button>
