@@ -24,7 +24,12 @@ claim never uses Load.drip except [Batch.squeeze]
 claim never uses Plant.admit except [Day.step, Day.new]
 
 view Page() {
-  <div key={session.times_reopened} class="page" class.stopped={not session.is_running} on.keydown={keys.press(event)}>
+  <div
+    key={session.times_reopened}
+    class="page"
+    class.stopped={not session.is_running}
+    on.keydown={keys.press(event)}
+  >
     <TopBar/>
     <main>
       <Scene/>

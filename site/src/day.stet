@@ -244,6 +244,25 @@ pub fn Day.overtime_left(self) -> Int {
   min(max(@allowance - @overtime.ticks, 0), time_left_after(@plant.readings().size))
 }
 
+// How long the load should run past the advice, if the owner has asked for time and not used it.
+pub fn Day.extra_time(self) -> Int? {
+  spec unused = @allowance - @overtime.ticks
+  spec to_go = if @advice().verdict is :squeeze(left) { left } else { 0 }
+  spec foreseen = @plant.readings().size + to_go
+  claim (result is none) == (@stage != :squeezing or unused <= 0)
+
+  // The time so far, the time to go and the extra time never total more than 20 minutes.
+  claim if result is some(extra) { extra == 0 or foreseen + extra <= minutes(20) }
+
+  // Only that limit makes it less than the owner asked for.
+  claim if result is some(extra) {
+    0 <= extra <= unused and (extra == unused or foreseen + extra >= minutes(20))
+  }
+
+  if @stage != :squeezing or @allowance <= @overtime.ticks { return none }
+  @overtime_left()
+}
+
 // What the owner can do
 
 // A load has to give its first juice, or its grower would be served nothing.
@@ -255,11 +274,18 @@ pub fn Day.empty(edit self) {
   @plant.end_load()
 }
 
+pub fn Day.can_extend(self) -> Bool {
+  @stage == :squeezing and @plant.readings().size < longest_squeeze
+}
+
 // Has the console leave this load in the press for longer than it would have.
 pub fn Day.extend(edit self) {
   spec asked_for = old @overtime_left() + (if old @stage == :squeezing { minutes(2) } else { 0 })
   claim @overtime_left() == min(asked_for, max(minutes(20) - @plant.readings().size, 0))
   claim identical(self, Day { ..old self, allowance: @allowance })
+
+  // The owner can ask for more time just when that adds some.
+  claim old @can_extend() == (@overtime_left() > old @overtime_left())
 
   if @stage != :squeezing { return }
   @allowance = max(@allowance, @overtime.ticks) + extension

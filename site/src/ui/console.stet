@@ -82,7 +82,7 @@ view Reckoning() {
 }
 
 view Controls() {
-  live overtime_left = if session.can_extend { session.today.overtime_left() } else { 0 }
+  live overtime_left = if session.can_extend { session.today.extra_time() else 0 } else { 0 }
 
   <footer>
     <div class="segmented" role="group" aria-label="Who empties the press">
