@@ -260,7 +260,8 @@ pub fn Day.extra_time(self) -> Int? {
   }
 
   if @stage != :squeezing or @allowance <= @overtime.ticks { return none }
-  @overtime_left()
+  forecast = if @advice().verdict is :squeeze(left) { left } else { 0 }
+  min(@overtime_left(), time_left_after(@plant.readings().size + forecast))
 }
 
 // What the owner can do
@@ -275,7 +276,7 @@ pub fn Day.empty(edit self) {
 }
 
 pub fn Day.can_extend(self) -> Bool {
-  @stage == :squeezing and @plant.readings().size < longest_squeeze
+  @stage == :squeezing and @overtime_left() < time_left_after(@plant.readings().size)
 }
 
 // Has the console leave this load in the press for longer than it would have.

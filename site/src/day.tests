@@ -323,3 +323,25 @@ test "a day without bookings plays exactly as it always has" {
   )
   expect List.filled_by(30, index => fingerprint(Plan { crowd, number: index + 1 })).sum() == sum
 }
+
+// Alone, the load should run to twenty minutes. The advice comes sooner once there's a line.
+test "time that there seemed to be no room for is still given if the advice comes sooner" {
+  slow: List<Milliliters> =
+    List.filled_by(120, t => 92_000 * (t + 1) / (t + 28) - 92_000 * t / (t + 27))
+  var day = Day([grower_with(0, [slow]), grower_with(1, [usual, usual, usual], arrives_at: 80)])
+  run(edit day, 18 + 60)
+  day.extend()
+  expect day.advice().verdict == :squeeze(60) and day.extra_time() == 0 and day.can_extend()
+
+  run(edit day, 2)
+  expect day.extra_time() == 12
+  run_until_due(edit day)
+  expect day.overtime.ticks == 12 and day.extra_time() is none
+}
+
+test "with no forecast, the extra time can be all that's left of the twenty minutes" {
+  var day = Day([grower_with(0, [usual])])
+  run(edit day, 18 + 3)
+  for _ in 0..10 { day.extend() }
+  expect day.advice().verdict == :measuring and day.extra_time() == 117 and not day.can_extend()
+}

@@ -31,6 +31,8 @@ pub fn is_possible(contest: Contest, move: Move) -> Bool {
   match move {
     :tick(_) | :finish => not contest.is_over()
     :empty => day.can_empty()
+
+    // This allows more than `Day.can_extend`, since kept days may have presses that added nothing.
     :extend => day.stage == :squeezing and day.plant.readings().size < longest_squeeze
     :reorder(id, _) | :send_home(id) => day.line.waiting.any(grower => grower.id == id)
     :book(id, at) => day.can_book(id, at)

@@ -1,6 +1,6 @@
 // The press console: its advice, the reasons for it, and the owner's say.
 import ../advice { trickle }
-import ../format { duration, tenths }
+import ../format { tenths }
 import ../session
 import ../settings { Control }
 import ../wording
@@ -82,7 +82,7 @@ view Reckoning() {
 }
 
 view Controls() {
-  live overtime_left = if session.can_extend { session.today.extra_time() else 0 } else { 0 }
+  live extra_time = if session.control == :by_hand { none } else { session.today.extra_time() }
 
   <footer>
     <div class="segmented" role="group" aria-label="Who empties the press">
@@ -92,11 +92,11 @@ view Controls() {
         </button>
       }
     </div>
-    <p class="hint" class.notice={session.is_asking or @overtime_left > 0}>
+    <p class="hint" class.notice={session.is_asking or @extra_time is not none}>
       if session.is_asking {
         "Your call. The clock is stopped until you answer."
-      } else if @overtime_left > 0 {
-        "On your word, this load has {duration(@overtime_left)} to run past the advice."
+      } else if @extra_time is some(ticks) {
+        {wording.about_extra_time(ticks)}
       } else {
         {session.control.hint}
       }
