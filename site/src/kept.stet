@@ -34,8 +34,12 @@ pub fn has_game(text: Str, game: Game) -> Bool {
 // The day that the text would bring back. Another tab saves at every tick, so it pays to start from
 // a game that's likely to be near it.
 pub fn game_in(stored: Text?, near: Game) -> Game? {
-  claim (result is none) == (opening(stored, none).notice != :brought_back)
-  claim if result is some(game) { identical(game, opening(stored, none).game) }
+  claim if stored is some(text) and json.try_decode<Kept>(text) is some(kept) {
+    identical(result?.contest, replayed(kept.plan, kept.history))
+      and (result is none or result?.history == kept.history)
+  } else {
+    result is none
+  }
 
   kept = try json.try_decode<Kept>(try stored)
   replay_from(near, kept.plan, kept.history)

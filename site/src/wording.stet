@@ -95,7 +95,10 @@ fn verdict_headline(advice: Advice, now: Int) -> Headline {
 }
 
 pub fn about_extra_time(ticks: Int) -> Text {
-  if ticks == 0 { return "This load should reach the 20-minute limit, so there’s no time to add." }
+  if ticks == 0 {
+    return "This load should reach the 20-minute limit, so there’s no time to add."
+  }
+
   "On your word, this load has {duration(ticks)} to run past the advice."
 }
 
