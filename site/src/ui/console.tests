@@ -1,5 +1,7 @@
-import test_tabs { BrowserTab, becomes_true, css }
-import ../page_helpers { open_page, paused_at_question, text_of, wait_for_verdict }
+import test_tabs { BrowserTab, becomes_true, css, wait }
+import ../page_helpers {
+  book, open_page, paused_at_question, play_to_question_at, text_of, wait_for_verdict,
+}
 
 with test_tabs
 
@@ -67,4 +69,32 @@ test "a day that was kept with presses that added nothing still opens" {
   tab.reload()
   expect text_of(tab, ".keeping span, .clock") == "Your day was kept. | 9:08"
   expect_extra(tab, "14 min 20 s", can_ask: false)
+}
+
+fn is_asking(tab: BrowserTab) -> Bool { tab.count(css(".asking")) == 1 }
+
+fn send_home(tab: BrowserTab, name: Str) {
+  for button in ["Send {name} home", "Send home"] { tab.click(button) }
+}
+
+test "a question that goes away unanswered leaves the day paused" {
+  tab = open_page()
+  play_to_question_at(tab, "9:08")
+  if each(true, false) { book(tab, "Nell") } else { send_home(tab, "Nell") }
+  wait(20s)
+  expect text_of(tab, ".clock, .play, .verdict h2") == "9:08 | Resume | Keep squeezing"
+
+  tab.click("Resume")
+  expect becomes_true(1m, () => is_asking(tab))
+  expect text_of(tab, ".clock") == "9:12"
+}
+
+test "a question that stands after a booking sets the clock going when it's answered" {
+  tab = open_page()
+  tab.set_frame_rate(4)
+  play_to_question_at(tab, "10:20")
+  book(tab, "Otto")
+  expect is_asking(tab) and text_of(tab, ".clock, .play") == "10:20 | Pause"
+  tab.click("Empty now")
+  expect becomes_true(5s, () => text_of(tab, ".clock") != "10:20")
 }
