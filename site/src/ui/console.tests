@@ -98,3 +98,38 @@ test "a question that stands after a booking sets the clock going when it's answ
   tab.click("Empty now")
   expect becomes_true(5s, () => text_of(tab, ".clock") != "10:20")
 }
+
+type LineChange = drag | send_home | book
+
+test "no change to the line starts the clock, and only one that ends the question pauses the day" {
+  set_time_limit(120s)
+  change = each(LineChange.all)
+  tab = open_page("/?crowd=busy&day=9")
+  tab.set_frame_rate(4)
+  play_to_question_at(tab, "9:16")
+
+  var stood = List<Bool>()
+  for _ in 0..8 {
+    expect becomes_true(1m, () => is_asking(tab))
+
+    // The clock only shows minutes, but the load's time shows every tick.
+    time = text_of(tab, ".clock, figcaption strong")
+    if tab.texts(css(".waiting:not(.booked) strong")).last() is some(name) {
+      match change {
+        :drag => tab.drag(css(".who strong", text: name), css(".at-press"))
+        :send_home => send_home(tab, name)
+        :book => book(tab, name)
+      }
+
+      wait(1s)
+      expect text_of(tab, ".clock, figcaption strong") == time
+      expect tab.is_visible(if is_asking(tab) { "Pause" } else { "Resume" })
+      stood.push(is_asking(tab))
+    }
+
+    tab.click(if is_asking(tab) { "Empty now" } else { "Resume" })
+  }
+
+  expect stood.has(false)
+  if change == :drag { expect stood.has(true) }
+}
