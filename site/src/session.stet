@@ -161,6 +161,13 @@ fn play(move: Move) {
   if @game.play(move) { keep_played_day() }
 }
 
+// A change to the line can lower the bar, and so take away a question that hasn't been answered.
+fn change_line(move: Move) {
+  was_asking = @is_asking
+  play(move)
+  if was_asking and not @is_asking { interrupt() }
+}
+
 fn keep_played_day() {
   @has_been_played = true
   @notice = none
@@ -217,15 +224,15 @@ pub fn squeeze_longer() {
   if @can_extend { play(:extend) }
 }
 
-pub fn move_grower(id: Int, ahead_of: Int?) { play(:reorder(id, ahead_of)) }
+pub fn move_grower(id: Int, ahead_of: Int?) { change_line(:reorder(id, ahead_of)) }
 
 pub fn send_home(id: Int) {
-  play(:send_home(id))
+  change_line(:send_home(id))
   close_prompt()
 }
 
 pub fn book(id: Int, at: Ticks) {
-  play(:book(id, at))
+  change_line(:book(id, at))
   close_prompt()
 }
 
