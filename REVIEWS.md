@@ -1,5 +1,8 @@
 # Reviews
 
+Both bugs below have since been fixed. Of the questions, the owner has answered all but two: whether
+Come back should warn that a booking ends Undo, and the charts in high contrast.
+
 ## 2027-01-09, second review, of commit 8270384
 
 I found one more bug, which can lose a played day. The code hasn't changed since the review below,

@@ -115,6 +115,8 @@ fn reopen() {
   @notice = @opened.notice
   @has_been_played = @opened.notice == :brought_back
   @times_reopened += 1
+
+  // The day on screen has changed, so even text that has been seen needs another look.
   note_kept_text(none)
   look_at_kept_day()
 }
@@ -147,7 +149,7 @@ fn look_at_kept_day() {
   if @is_other_day_kept and not was_other_day_kept and @has_been_played { interrupt() }
 }
 
-// The text is this tab's own, so it isn't another day.
+// For text that's known not to be another day, since this tab wrote it or there's none.
 fn note_kept_text(text: Text?) {
   @kept_text = text
   @other_game = none
@@ -190,8 +192,7 @@ fn keep_settings() {
 
 // This only fails in a browser that allows no storage, where there's nothing to drop.
 fn drop_kept_day() {
-  _ = Storage.set(:local, storage_key, none)
-  note_kept_text(none)
+  if Storage.set(:local, storage_key, none) { note_kept_text(none) }
 }
 
 pub fn begin_day(plan: Plan) {
