@@ -3,8 +3,8 @@ import ./day { Day }
 import ./format { time_of_day }
 import ./growers { Plan }
 import ./page_helpers {
-  open_page, play_to_first_question, play_to_question_at, skip_to_closing, text_of,
-  wait_for_verdict,
+  is_asking, open_page, play_to_first_question, play_to_question_at, send_home, skip_to_closing,
+  text_of, wait_for_question, wait_for_verdict,
 }
 
 with test_tabs
@@ -84,7 +84,7 @@ test "Ask me stops at the advice for every load of a day" {
   tab.set_frame_rate(4)
   for button in ["Ask me", "16×", "Start"] { tab.click(button) }
   for time in times_of_advice(Plan { crowd: :quiet, number: 277 }) {
-    expect becomes_true(1m, () => tab.count(css(".asking")) == 1)
+    wait_for_question(tab)
     expect text_of(tab, ".clock") == time
     tab.click("Empty now")
   }
@@ -99,7 +99,7 @@ test "either answer to the question starts the clock again" {
   tab.click("2 min longer")
   expect text_of(tab, ".hint") == "On your word, this load has 2 min to run past the advice."
   wait(1m)
-  expect text_of(tab, ".clock") == "9:10" and tab.count(css(".asking")) == 1
+  expect text_of(tab, ".clock") == "9:10" and is_asking(tab)
 
   tab.click("Empty now")
   expect tab.is_disabled("Empty now") and tab.is_disabled("2 min longer")
@@ -116,7 +116,7 @@ test "a load can be extended to twenty minutes and no further, and the chart gro
   // The advice came after 5 min 40 s, so the eighth extension is cut short.
   for _ in 0..8 {
     tab.click("2 min longer")
-    expect becomes_true(1m, () => tab.count(css(".asking")) == 1)
+    wait_for_question(tab)
   }
 
   expect text_of(tab, ".clock") == "9:23" and text_of(tab, ".minute").ends_with("20 min")
@@ -178,7 +178,7 @@ test "the page fits a phone, during the day and after it" {
 test "the keyboard can reach everything that has a tooltip, during the day and after it" {
   tab = open_page()
   play_to_first_question(tab)
-  for button in ["Send Nell home", "Send home"] { tab.click(button) }
+  send_home(tab, "Nell")
   if each(false, true) { skip_to_closing(tab) }
   expect tab.count(css("[data-tip]:not(button)")) > 0
   expect tab.texts(css("[data-tip]:not(button):not([tabindex='0'])")) == []

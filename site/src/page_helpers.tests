@@ -12,6 +12,10 @@ pub fn wait_for_verdict(tab: BrowserTab, verdict: Str) {
   expect becomes_true(2m, () => text_of(tab, ".verdict h2") == verdict)
 }
 
+pub fn is_asking(tab: BrowserTab) -> Bool { tab.count(css(".asking")) == 1 }
+
+pub fn wait_for_question(tab: BrowserTab) { expect becomes_true(1m, () => is_asking(tab)) }
+
 // Plays until the console first wants the press emptied, where the clock stops by itself.
 pub fn play_to_first_question(tab: BrowserTab) {
   tab.click("Ask me")
@@ -36,7 +40,7 @@ pub fn paused_at_question(time: Str) -> BrowserTab {
 
 pub fn take_advice_until(tab: BrowserTab, time: Str) {
   loop {
-    expect becomes_true(1m, () => tab.count(css(".asking")) == 1)
+    wait_for_question(tab)
     if text_of(tab, ".clock") == time { return }
     tab.click("Empty now")
   }
@@ -45,6 +49,25 @@ pub fn take_advice_until(tab: BrowserTab, time: Str) {
 pub fn skip_to_closing(tab: BrowserTab) {
   tab.click("Skip to closing")
   tab.click("Finish the day")
+}
+
+pub fn begin_new_day(tab: BrowserTab) {
+  tab.click("New day")
+  tab.click("Set up the press")
+}
+
+pub fn send_home(tab: BrowserTab, name: Str) {
+  tab.click("Send {name} home")
+  tab.click("Send home")
+}
+
+pub fn drag_to_top(tab: BrowserTab, name: Str) {
+  tab.drag(css(".who strong", text: name), css(".at-press"))
+}
+
+// The names of those who went home without juice.
+pub fn gone(tab: BrowserTab) -> List<Text> {
+  tab.texts(css(".gone .badge")).map(badge => Text(badge.cut(' ').0))
 }
 
 pub fn are_apart(boxes: [BoundingBox]) -> Bool {

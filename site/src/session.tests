@@ -1,6 +1,7 @@
 import test_tabs { BrowserTab, css, wait }
 import ./page_helpers {
-  open_page, play_the_10_20_day, play_to_first_question, skip_to_closing, text_of,
+  drag_to_top, gone, open_page, play_the_10_20_day, play_to_first_question, skip_to_closing,
+  text_of,
 }
 
 with test_tabs
@@ -26,7 +27,7 @@ test "a reload brings back the day, its settings and the question that was waiti
   expect heading(tab) == "Busy Saturday, day 8 | Your day was kept. | 9:08"
   expect text_of(tab, "figcaption strong") == "56.6 L in 5 min 40 s"
   expect text_of(tab, ".segmented [aria-pressed=true]") == "4× | Ask me"
-  expect tab.count(css(".asking")) == 1 and text_of(tab, "main") == shown
+  expect page_helpers.is_asking(tab) and text_of(tab, "main") == shown
 
   skip_to_closing(tab)
   expect heading(tab) == "Busy Saturday, day 8 | 15:00"
@@ -54,7 +55,7 @@ test "a running day comes back stopped, with settings that were chosen after the
 test "extra time, the line's order and the report are all kept, until the day is played again" {
   tab = at_first_question()
   tab.click("2 min longer")
-  tab.drag(css(".who strong", text: "Nell"), css(".at-press"))
+  drag_to_top(tab, "Nell")
   tab.reload()
   expect text_of(tab, ".waiting strong") == "Nell | Priya"
 
@@ -78,13 +79,13 @@ test "extra time, the line's order and the report are all kept, until the day is
 
 test "a grower who was sent home stays home" {
   tab = at_first_question()
-  for button in ["Send Nell home", "Send home"] { tab.click(button) }
+  page_helpers.send_home(tab, "Nell")
   tab.reload()
   expect text_of(tab, ".gone .badge") == "Nell at 9:08, sent by you"
 
   skip_to_closing(tab)
   expect text_of(tab, ".summary").starts_with("You pressed 1,846.1 L for 20 growers")
-  expect tab.texts(css(".gone .badge")).map(badge => Text(badge.cut(' ').0)) == ["Nell", "Jun"]
+  expect gone(tab) == ["Nell", "Jun"]
 }
 
 test "another day only replaces the kept one once it's played" {
@@ -138,7 +139,7 @@ test "two tabs go on with their own days, and the last one played is kept" {
   expect heading(busy) == "Busy Saturday, day 8 | {different} | 9:02" and busy.is_visible("Resume")
   expect heading(open_page()) == "Quiet Tuesday, day 3 | Your day was kept. | 9:04"
 
-  for button in ["Send Nell home", "Send home"] { busy.click(button) }
+  page_helpers.send_home(busy, "Nell")
   expect heading(quiet) == "Quiet Tuesday, day 3 | {different} | 9:04"
   quiet.close()
   expect heading(open_page()) == "Busy Saturday, day 8 | Your day was kept. | 9:02"

@@ -1,7 +1,7 @@
 // Two tabs of one browser, against a plain model of whose day is kept and whose clock runs.
 import random
 import test_tabs { BrowserTab, css, wait }
-import ./page_helpers { open_page, text_of }
+import ./page_helpers { begin_new_day, open_page, send_home, text_of }
 
 with test_tabs
 
@@ -34,11 +34,11 @@ fn carry_out(deed: Deed, tab: BrowserTab, which: Which, edit model: Model) {
       }
     }
     :send_home => if tab.texts(css(".waiting strong")).first() is some(name) {
-      for button in ["Send {name} home", "Send home"] { tab.click(button) }
+      send_home(tab, name)
       model.play(which)
     }
     :new_day => {
-      for button in ["New day", "Set up the press"] { tab.click(button) }
+      begin_new_day(tab)
       model.stop(which)
 
       // A tab that's running keeps its day again at the next tick.

@@ -3,7 +3,7 @@ import ../game { Game }
 import ../growers { Plan }
 import ../kept
 import ../page_helpers {
-  are_apart, book, open_page, paused_at_question, skip_to_closing, take_advice_until, text_of,
+  are_apart, book, gone, open_page, paused_at_question, skip_to_closing, take_advice_until, text_of,
 }
 
 with test_tabs
@@ -25,10 +25,6 @@ fn offered(tab: BrowserTab, name: Str) -> List<Text> {
 }
 
 fn away(tab: BrowserTab) -> Text { text_of(tab, ".away strong, .away small") }
-
-fn gone(tab: BrowserTab) -> List<Text> {
-  tab.texts(css(".gone .badge")).map(badge => Text(badge.cut(' ').0))
-}
 
 // Each receipt that has a promise, newest first: its grower, its two times and its yield.
 fn booked_receipts(tab: BrowserTab) -> List<Text> {

@@ -1,6 +1,7 @@
 import test_tabs { BrowserTab, becomes_true, css, wait }
 import ../page_helpers {
-  book, open_page, paused_at_question, play_to_question_at, text_of, wait_for_verdict,
+  book, drag_to_top, is_asking, open_page, paused_at_question, play_to_question_at, send_home,
+  text_of, wait_for_question, wait_for_verdict,
 }
 
 with test_tabs
@@ -71,12 +72,6 @@ test "a day that was kept with presses that added nothing still opens" {
   expect_extra(tab, "14 min 20 s", can_ask: false)
 }
 
-fn is_asking(tab: BrowserTab) -> Bool { tab.count(css(".asking")) == 1 }
-
-fn send_home(tab: BrowserTab, name: Str) {
-  for button in ["Send {name} home", "Send home"] { tab.click(button) }
-}
-
 test "a question that goes away unanswered leaves the day paused" {
   tab = open_page()
   play_to_question_at(tab, "9:08")
@@ -85,7 +80,7 @@ test "a question that goes away unanswered leaves the day paused" {
   expect text_of(tab, ".clock, .play, .verdict h2") == "9:08 | Resume | Keep squeezing"
 
   tab.click("Resume")
-  expect becomes_true(1m, () => is_asking(tab))
+  wait_for_question(tab)
   expect text_of(tab, ".clock") == "9:12"
 }
 
@@ -110,13 +105,13 @@ test "no change to the line starts the clock, and only one that ends the questio
 
   var stood = List<Bool>()
   for _ in 0..8 {
-    expect becomes_true(1m, () => is_asking(tab))
+    wait_for_question(tab)
 
     // The clock only shows minutes, but the load's time shows every tick.
     time = text_of(tab, ".clock, figcaption strong")
     if tab.texts(css(".waiting:not(.booked) strong")).last() is some(name) {
       match change {
-        :drag => tab.drag(css(".who strong", text: name), css(".at-press"))
+        :drag => drag_to_top(tab, name)
         :send_home => send_home(tab, name)
         :book => book(tab, name)
       }

@@ -2,7 +2,7 @@ import test_tabs { becomes_true, css }
 import ../contest { Contest }
 import ../format { degrees, duration, liters }
 import ../growers { Plan }
-import ../page_helpers { are_apart, open_page, skip_to_closing, text_of }
+import ../page_helpers { are_apart, open_page, send_home, skip_to_closing, text_of }
 import ../wording
 
 with test_tabs
@@ -21,8 +21,7 @@ test "a receipt appears when the last drop is bagged, and its bags and remainder
 
 test "a grower who went home is listed with the reason, and has no receipt" {
   tab = open_page()
-  tab.click("Send Priya home")
-  tab.click("Send home")
+  send_home(tab, "Priya")
   expect text_of(tab, ".gone .badge") == "Priya at 9:00, sent by you"
   expect text_of(tab, ".totals") == "0 growers served, 0 bags filled"
 }
@@ -30,8 +29,7 @@ test "a grower who went home is listed with the reason, and has no receipt" {
 test "at closing, every receipt is its own grower's, and everyone else has a time and a reason" {
   tab = open_page("/?crowd=festival&day=82")
   tab.resize(1366, 2400)
-  tab.click("Send Femi home")
-  tab.click("Send home")
+  send_home(tab, "Femi")
   skip_to_closing(tab)
 
   var contest = Contest(Plan { crowd: :festival, number: 82 })

@@ -1,6 +1,7 @@
 import test_tabs { becomes_true, css, wait }
 import ../page_helpers {
-  open_page, paused_at_question, play_to_first_question, text_of, wait_for_verdict,
+  drag_to_top, open_page, paused_at_question, play_to_first_question, send_home, text_of,
+  wait_for_verdict,
 }
 
 with test_tabs
@@ -29,8 +30,7 @@ test "in a long line, each grower who's at risk shows their own deadline, and th
   expect tab.is_visible("11 loads waiting, 3 may leave")
 
   // Without Sven's three loads, Greta is in time. The last two turns would come at 10:06.
-  tab.click("Send Sven home")
-  tab.click("Send home")
+  send_home(tab, "Sven")
   expect tab.texts(css(".times")) == [
     "Turn about 9:33, leaves at 10:12", "Turn about 9:44, leaves at 10:10",
     "Likely to give up at 9:45", "Likely to give up at 9:52",
@@ -43,14 +43,14 @@ test "the heading counts the rows that are marked, and says nothing of them when
 
   tab = paused_at_question("10:20")
   expect text_of(tab, ".line header p") == "6 waiting, 3 may leave"
-  for button in ["Send Dov home", "Send home"] { tab.click(button) }
+  send_home(tab, "Dov")
   expect text_of(tab, ".line header p") == "5 waiting, 2 may leave"
   expect tab.count(css(".at-risk")) == 2
 }
 
 test "a grower who's dragged to the front is pressed next" {
   tab = open_page()
-  tab.drag(css(".who strong", text: "Nell"), css(".at-press"))
+  drag_to_top(tab, "Nell")
   expect text_of(tab, ".waiting strong") == "Nell | Priya"
   expect text_of(tab, ".times")
     == "Turn about 9:11, leaves at 10:20 | Turn about 9:44, leaves at 10:30"
@@ -66,8 +66,7 @@ test "sending someone home is asked first, and the clock waits for the answer" {
   tab.click("Let them wait")
   expect text_of(tab, ".clock") == "9:00" and text_of(tab, ".waiting strong") == "Priya | Nell"
 
-  tab.click("Send Priya home")
-  tab.click("Send home")
+  send_home(tab, "Priya")
   expect text_of(tab, ".waiting strong") == "Nell" and text_of(tab, ".figure.leaving") == "Priya"
   wait_for_verdict(tab, "Loading Nell’s apples")
 }
@@ -87,7 +86,7 @@ test "on a phone, the panel is only as tall as the line" {
     (room, last) =
       (tab.bounding_box(css(".line .rows")), tab.bounding_box(css(".waiting", showing: "Nell")))
     expect (room.y + room.height).is_near(last.y + last.height, 24.0)
-    for button in ["Send {name} home", "Send home"] { tab.click(button) }
+    send_home(tab, name)
     wait(1s)
   }
 

@@ -1,5 +1,8 @@
 import test_tabs { BrowserTab, css, wait }
-import ../page_helpers { book, open_page, play_the_10_20_day, skip_to_closing, text_of }
+import ../page_helpers {
+  begin_new_day, book, drag_to_top, open_page, play_the_10_20_day, send_home, skip_to_closing,
+  text_of,
+}
 
 with test_tabs
 
@@ -86,8 +89,8 @@ fn play(tab: BrowserTab, how: Played) {
       wait(0.5s)
       tab.click("Pause")
     }
-    :drag => tab.drag(css(".who strong", text: "Nell"), css(".at-press"))
-    :send_home => for button in ["Send Nell home", "Send home"] { tab.click(button) }
+    :drag => drag_to_top(tab, "Nell")
+    :send_home => send_home(tab, "Nell")
     :book => book(tab, "Nell")
     :undo => {
       skip_to_closing(tab)
@@ -113,6 +116,6 @@ test "however a day was played, New day warns of all that it would drop, and of 
   skip_to_closing(elsewhere)
   expect warnings(tab) == on_screen + [other]
 
-  for button in ["New day", "Set up the press"] { tab.click(button) }
+  begin_new_day(tab)
   expect warnings(tab) == [] and warnings(elsewhere) == []
 }

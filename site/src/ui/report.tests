@@ -1,5 +1,7 @@
 import test_tabs { BrowserTab, becomes_true, css }
-import ../page_helpers { are_apart, open_page, play_to_first_question, skip_to_closing, text_of }
+import ../page_helpers {
+  are_apart, drag_to_top, open_page, play_to_first_question, send_home, skip_to_closing, text_of,
+}
 
 with test_tabs
 
@@ -17,11 +19,7 @@ test "a day that's left to the console matches it, and the receipts account for 
 
 test "the chart puts each way of running the day at its liters and its growers sent home" {
   tab = open_page()
-  for name in ["Priya", "Nell"] {
-    tab.click("Send {name} home")
-    tab.click("Send home")
-  }
-
+  for name in ["Priya", "Nell"] { send_home(tab, name) }
   skip_to_closing(tab)
   expect text_of(tab, ".report h2") == "The console did better"
   expect text_of(tab, ".gained dd") == "−28.7 L | 1,810.4 L against its 1,839.1 L"
@@ -71,7 +69,7 @@ test "when the results are close, no label covers another label or a dot" {
   play_to_first_question(tab)
   tab.click("Pause")
   tab.click("2 min longer")
-  tab.drag(css(".who strong", text: "Nell"), css(".at-press"))
+  drag_to_top(tab, "Nell")
   skip_to_closing(tab)
   expect text_of(tab, ".gained .score") == "+4.2 L"
   expect text_of(tab, ".point:not(.timed)") == "Console | You | 4 min"
@@ -88,8 +86,7 @@ test "the labels keep apart on a day that's left to the console" {
 // The console's own day ends at 15:20, with the owner's last grower still being served.
 test "Skip to closing finishes an owner's day that runs later than the console's" {
   tab = open_page("/?crowd=festival&day=3")
-  tab.click("Send Tomas home")
-  tab.click("Send home")
+  send_home(tab, "Tomas")
   skip_to_closing(tab)
   expect text_of(tab, ".clock") == "15:23"
   expect text_of(tab, ".tank text") == "clean | clean | clean"
@@ -106,7 +103,8 @@ test "on the clock, the report waits for whichever day ends later" {
   )
   tab = open_page("/?crowd=festival&day=82")
   tab.set_frame_rate(4)
-  for button in ["Send {name} home", "Send home", "16×", "Start"] { tab.click(button) }
+  send_home(tab, name)
+  for button in ["16×", "Start"] { tab.click(button) }
   expect becomes_true(1m, () => tab.count(css(".report")) == 1)
   expect text_of(tab, ".clock") == clock
   expect text_of(tab, ".gained dd") == "{score} against its 2,574.4 L"

@@ -1,6 +1,7 @@
-import test_tabs { becomes_true, css }
+import test_tabs { css }
 import ../page_helpers {
-  open_page, play_to_first_question, skip_to_closing, text_of, wait_for_verdict,
+  drag_to_top, open_page, play_to_first_question, send_home, skip_to_closing, text_of,
+  wait_for_question, wait_for_verdict,
 }
 
 with test_tabs
@@ -12,7 +13,7 @@ test "two minutes past the advice show as liters gained, and as overtime on the 
 
   // Ximena's readings in those two minutes add up to 4.3 L.
   tab.click("2 min longer")
-  expect becomes_true(1m, () => tab.count(css(".asking")) == 1)
+  wait_for_question(tab)
   expect text_of(tab, ".gained dd") == "+4.3 L | 60.9 L against its 56.6 L"
   expect text_of(tab, ".overtime dd") == "4.3 L | in 2 min of the press’s time"
   expect text_of(tab, ".score.better") == "+4.3 L"
@@ -33,8 +34,7 @@ test "a grower who's sent home counts against the owner, and not the console" {
   tab = open_page()
   expect text_of(tab, ".sent-home dd") == "0 | the same as the console alone"
   play_to_first_question(tab)
-  tab.click("Send Nell home")
-  tab.click("Send home")
+  send_home(tab, "Nell")
   expect text_of(tab, ".sent-home dd") == "1 | 1 more than the console alone"
   expect text_of(tab, ".score.worse") == "1"
   expect tab.attribute(css(".lane:nth-child(1) .mark"), "data-tip") == "Nell, 9:08"
@@ -46,7 +46,7 @@ test "a grower who's sent home counts against the owner, and not the console" {
 
 test "sending fewer growers home than the console shows as better" {
   tab = open_page("/?crowd=busy&day=57")
-  tab.drag(css(".who strong", text: "Yusuf"), css(".at-press"))
+  drag_to_top(tab, "Yusuf")
   skip_to_closing(tab)
   expect text_of(tab, ".sent-home dd") == "1 | 1 fewer than the console alone"
   expect text_of(tab, ".score.better") == "+35.9 L | 1" and tab.count(css(".score.worse")) == 0

@@ -1,5 +1,5 @@
 import test_tabs { BrowserTab, css, role, wait }
-import ../page_helpers { are_apart, open_page, skip_to_closing, text_of }
+import ../page_helpers { are_apart, open_page, send_home, skip_to_closing, text_of }
 
 with test_tabs
 
@@ -21,8 +21,7 @@ test "the timeline grows past 15:30, to the end of whichever day runs later" {
   tab = open_page("/?crowd=festival&day=82")
   expect view_boxes(tab).all(box => box == "0 0 2340 30")
 
-  tab.click("Send {name} home")
-  tab.click("Send home")
+  send_home(tab, name)
   skip_to_closing(tab)
   expect (end_of_bagging(tab, 1), end_of_bagging(tab, 2)) == (owner_ends, 2452)
   expect view_boxes(tab).all(box => box == "0 0 {length} 30")
@@ -59,10 +58,7 @@ test "the keyboard can find out whom the console sent home, and when" {
 test "crosses that are close together keep apart, and the pointer can go from one to the next" {
   tab = open_page()
   tab.resize(each(1366, 390), 2400)
-  for button in ["Send Priya home", "Send home", "Send Nell home", "Send home"] {
-    tab.click(button)
-  }
-
+  for name in ["Priya", "Nell"] { send_home(tab, name) }
   skip_to_closing(tab)
   expect are_apart(tab.bounding_boxes(css(".mark, .lane strong, .lane svg")))
 

@@ -1,7 +1,7 @@
 import test_tabs { BrowserTab, becomes_true, css, open_blank_tab, wait }
 import ../page_helpers {
-  book, open_page, paused_at_question, skip_to_closing, take_advice_until, text_of,
-  wait_for_verdict,
+  begin_new_day, book, drag_to_top, gone, is_asking, open_page, paused_at_question, send_home,
+  skip_to_closing, take_advice_until, text_of, wait_for_verdict,
 }
 
 with test_tabs
@@ -15,14 +15,6 @@ fn undo_name(tab: BrowserTab) -> Text {
   name = tab.name_of(css(".undo"))
   expect tab.attribute(css(".undo"), "data-tip") == name
   name
-}
-
-fn send_home(tab: BrowserTab, name: Str) {
-  for button in ["Send {name} home", "Send home"] { tab.click(button) }
-}
-
-fn drag_to_top(tab: BrowserTab, name: Str) {
-  tab.drag(css(".who strong", text: name), css(".at-press"))
 }
 
 fn expect_stopped_at(tab: BrowserTab, time: Str) {
@@ -75,7 +67,7 @@ test "undoing an answer brings its question back, in both days" {
   tab = paused_at_question("10:20")
   expect undo_name(tab) == "Undo Empty now at 10:12"
   undo(tab)
-  expect text_of(tab, ".clock") == "10:12" and tab.count(css(".asking")) == 1
+  expect text_of(tab, ".clock") == "10:12" and is_asking(tab)
   expect text_of(tab, "figcaption") == "Tomas’s load 1 of 2 56.0 L in 2 min 50 s"
   expect text_of(tab, ".gained dd") == "0.0 L | 476.0 L against its 476.0 L"
   expect undo_name(tab) == "Undo Empty now at 10:04"
@@ -117,8 +109,7 @@ test "undo works after a reload, and a reload keeps the day as it left it" {
   undo(tab)
   skip_to_closing(tab)
   expect_total(tab, "1,839.1 L")
-  expect tab.texts(css(".gone .badge")).map(badge => Text(badge.cut(' ').0))
-    == ["Otto", "Rosa", "Jun"]
+  expect gone(tab) == ["Otto", "Rosa", "Jun"]
 }
 
 test "holding a key down takes back only one decision" {
@@ -163,7 +154,7 @@ test "undo stops a running clock, and leaves the settings as they are now" {
 test "a new day has nothing to undo, before or after a reload" {
   tab = paused_at_question("10:20")
   expect can_undo(tab)
-  for button in ["New day", "Set up the press"] { tab.click(button) }
+  begin_new_day(tab)
   expect not can_undo(tab)
   tab.reload()
   expect not can_undo(tab)
@@ -197,7 +188,7 @@ test "picking a grower up and putting them back isn't a decision" {
   tab = open_page()
   for _ in 0..2 { tab.press_in("Move Nell", "space") }
   expect not can_undo(tab)
-  tab.drag(css(".who strong", text: "Priya"), css(".at-press"))
+  drag_to_top(tab, "Priya")
   expect not can_undo(tab)
 }
 
