@@ -3,8 +3,8 @@ import ./day { Day }
 import ./format { time_of_day }
 import ./growers { Plan }
 import ./page_helpers {
-  is_asking, open_page, play_to_first_question, play_to_question_at, send_home, skip_to_closing,
-  text_of, wait_for_question, wait_for_verdict,
+  is_asking, open_page, play_to_question, send_home, skip_to_closing, text_of, wait_for_question,
+  wait_for_verdict,
 }
 
 with test_tabs
@@ -45,8 +45,7 @@ test "the console takes a load through each stage by itself" {
 test "Ask me stops the clock at the advice, at any speed, and shows the reasons" {
   tab = open_page()
   tab.set_frame_rate(each(7, 10))
-  tab.click(each("1×", "16×"))
-  play_to_first_question(tab)
+  play_to_question(tab, "9:08", speed: each("1×", "16×"))
   wait(1m)
   expect text_of(tab, ".clock") == "9:08"
   expect text_of(tab, ".hint") == "Your call. The clock is stopped until you answer."
@@ -58,7 +57,7 @@ test "Ask me stops the clock at the advice, at any speed, and shows the reasons"
 // The pace is 5.274 L a minute, so one load waiting asks for 12% of 4.674.
 test "a hungry pasteurizer's part of the bar is shown, and the parts add up" {
   tab = open_page("/?crowd=quiet&day=2")
-  play_to_question_at(tab, "9:23")
+  play_to_question(tab, "9:23")
   expect text_of(tab, ".reckoning div:not(.flow-now) dd") == "1.3 | 0.6 | +0.5 | +0.2"
 }
 
@@ -95,7 +94,7 @@ test "Ask me stops at the advice for every load of a day" {
 
 test "either answer to the question starts the clock again" {
   tab = open_page()
-  play_to_first_question(tab)
+  play_to_question(tab, "9:08", speed: "1×")
   tab.click("2 min longer")
   expect text_of(tab, ".hint") == "On your word, this load has 2 min to run past the advice."
   wait(1m)
@@ -109,8 +108,7 @@ test "either answer to the question starts the clock again" {
 
 test "a load can be extended to twenty minutes and no further, and the chart grows to fit" {
   tab = open_page()
-  tab.click("16×")
-  play_to_first_question(tab)
+  play_to_question(tab, "9:08")
   expect text_of(tab, ".minute").ends_with("10 min")
 
   // The advice came after 5 min 40 s, so the eighth extension is cut short.
@@ -125,7 +123,7 @@ test "a load can be extended to twenty minutes and no further, and the chart gro
 
 test "the time that the owner is promised stops at twenty minutes, however much they ask for" {
   tab = open_page()
-  play_to_first_question(tab)
+  play_to_question(tab, "9:08")
   tab.click("Pause")
 
   // The advice came after 5 min 40 s.
@@ -169,7 +167,7 @@ fn minute_of(tab: BrowserTab) -> Int {
 test "the page fits a phone, during the day and after it" {
   tab = open_page()
   tab.resize(360, 740)
-  play_to_first_question(tab)
+  play_to_question(tab, "9:08")
   expect not tab.overflows_horizontally(css("html"))
   skip_to_closing(tab)
   expect not tab.overflows_horizontally(css("html"))
@@ -177,7 +175,7 @@ test "the page fits a phone, during the day and after it" {
 
 test "the keyboard can reach everything that has a tooltip, during the day and after it" {
   tab = open_page()
-  play_to_first_question(tab)
+  play_to_question(tab, "9:08")
   send_home(tab, "Nell")
   if each(false, true) { skip_to_closing(tab) }
   expect tab.count(css("[data-tip]:not(button)")) > 0
@@ -187,7 +185,7 @@ test "the keyboard can reach everything that has a tooltip, during the day and a
 test "no jumble of clicks and keys breaks the page" {
   set_time_limit(120s)
   tab = open_page()
-  play_to_first_question(tab)
+  play_to_question(tab, "9:08", speed: "1×")
   tab.run_random_steps(60)
   expect tab.is_visible("A Day at the Press")
 }

@@ -16,34 +16,30 @@ pub fn is_asking(tab: BrowserTab) -> Bool { tab.count(css(".asking")) == 1 }
 
 pub fn wait_for_question(tab: BrowserTab) { expect becomes_true(1m, () => is_asking(tab)) }
 
-// Plays until the console first wants the press emptied, where the clock stops by itself.
-pub fn play_to_first_question(tab: BrowserTab) {
-  tab.click("Ask me")
-  tab.click("Start")
-  wait_for_verdict(tab, "Empty the press")
-}
-
-// Takes the console's advice at each question, until it asks one at this time of day.
-pub fn play_to_question_at(tab: BrowserTab, time: Str) {
-  for button in ["Ask me", "16×", "Start"] { tab.click(button) }
+// Starts the day with Ask me, and stops at the question that's asked at this time of day.
+pub fn play_to_question(tab: BrowserTab, time: Str, speed: Str = "16×") {
+  for button in ["Ask me", speed, "Start"] { tab.click(button) }
   take_advice_until(tab, time)
 }
 
-// The ticket's cases start from a question on busy day 8, with the clock paused.
+// Takes the console's advice at each question that comes before this time of day.
+pub fn take_advice_until(tab: BrowserTab, time: Str) {
+  wait_for_question(tab)
+  while text_of(tab, ".clock") != time {
+    tab.click("Empty now")
+    wait_for_question(tab)
+  }
+
+  expect text_of(tab, ".verdict h2") == "Empty the press"
+}
+
+// Opens busy day 8, plays to a question and pauses there.
 pub fn paused_at_question(time: Str) -> BrowserTab {
   tab = open_page()
   tab.set_frame_rate(4)
-  play_to_question_at(tab, time)
+  play_to_question(tab, time)
   tab.click("Pause")
   tab
-}
-
-pub fn take_advice_until(tab: BrowserTab, time: Str) {
-  loop {
-    wait_for_question(tab)
-    if text_of(tab, ".clock") == time { return }
-    tab.click("Empty now")
-  }
 }
 
 pub fn skip_to_closing(tab: BrowserTab) {
@@ -81,12 +77,8 @@ pub fn book(tab: BrowserTab, name: Str, time: Str? = none) {
   tab.click(css("dialog .primary"))
 }
 
-// Plays busy day 8 on to its 10:20 question, pauses, and books Otto.
-pub fn play_the_10_20_day(tab: BrowserTab) {
-  tab.set_frame_rate(4)
-  for button in ["Ask me", "16×"] { tab.click(button) }
-  tab.click(css(".play"))
-  take_advice_until(tab, "10:20")
+// At busy day 8's 10:20 question, this leaves a day that no other could be mistaken for.
+pub fn pause_and_book_otto(tab: BrowserTab) {
   tab.click("Pause")
   book(tab, "Otto", time: "11:00")
 }

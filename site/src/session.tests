@@ -1,7 +1,7 @@
 import test_tabs { BrowserTab, css, wait }
 import ./page_helpers {
-  drag_to_top, gone, open_page, play_the_10_20_day, play_to_first_question, skip_to_closing,
-  text_of,
+  drag_to_top, gone, open_page, pause_and_book_otto, play_to_question, skip_to_closing,
+  take_advice_until, text_of,
 }
 
 with test_tabs
@@ -10,18 +10,12 @@ const busy_address = "/?crowd=busy&day=8"
 const quiet_address = "/?crowd=quiet&day=3"
 const different = "A different day is kept. Playing here will replace it."
 
-fn at_first_question() -> BrowserTab {
-  tab = open_page(busy_address)
-  tab.click("4×")
-  play_to_first_question(tab)
-  tab
-}
-
 // The day, the notice if there is one, and the time.
 fn heading(tab: BrowserTab) -> Text { text_of(tab, ".top-bar hgroup p, .keeping span, .clock") }
 
 test "a reload brings back the day, its settings and the question that was waiting" {
-  tab = at_first_question()
+  tab = open_page(busy_address)
+  play_to_question(tab, "9:08", speed: "4×")
   shown = text_of(tab, "main")
   tab.reload()
   expect heading(tab) == "Busy Saturday, day 8 | Your day was kept. | 9:08"
@@ -53,7 +47,8 @@ test "a running day comes back stopped, with settings that were chosen after the
 }
 
 test "extra time, the line's order and the report are all kept, until the day is played again" {
-  tab = at_first_question()
+  tab = open_page(busy_address)
+  play_to_question(tab, "9:08", speed: "4×")
   tab.click("2 min longer")
   drag_to_top(tab, "Nell")
   tab.reload()
@@ -78,7 +73,8 @@ test "extra time, the line's order and the report are all kept, until the day is
 }
 
 test "a grower who was sent home stays home" {
-  tab = at_first_question()
+  tab = open_page(busy_address)
+  play_to_question(tab, "9:08", speed: "4×")
   page_helpers.send_home(tab, "Nell")
   tab.reload()
   expect text_of(tab, ".gone .badge") == "Nell at 9:08, sent by you"
@@ -89,7 +85,8 @@ test "a grower who was sent home stays home" {
 }
 
 test "another day only replaces the kept one once it's played" {
-  tab = at_first_question()
+  tab = open_page(busy_address)
+  play_to_question(tab, "9:08", speed: "4×")
   tab.visit(quiet_address)
   expect heading(tab) == "Quiet Tuesday, day 3 | {different} | 9:00"
 
@@ -111,7 +108,8 @@ test "another day only replaces the kept one once it's played" {
 }
 
 test "half an address names a day, as it always has" {
-  tab = at_first_question()
+  tab = open_page(busy_address)
+  play_to_question(tab, "9:08", speed: "4×")
   tab.visit("/?crowd=quiet")
   expect heading(tab) == "Quiet Tuesday, day 8 | {different} | 9:00"
   tab.visit("/?day=3")
@@ -158,13 +156,14 @@ test "an undo is playing, so its tab's day is the one that's kept" {
 }
 
 test "nonsense in place of the kept day opens at 9:00, says so, and can be played" {
-  tab = at_first_question()
+  tab = open_page(busy_address)
+  play_to_question(tab, "9:08", speed: "4×")
   text = tab.stored(:local, storage_key) else panic("nothing was kept")
   tab.store(:local, storage_key, each("nonsense", text.replace("52", "9223372036854775807")))
   tab.reload()
   expect heading(tab) == "Busy Saturday, day 8 | Your day couldn’t be brought back. | 9:00"
 
-  play_to_first_question(tab)
+  play_to_question(tab, "9:08")
   tab.reload()
   expect heading(tab) == "Busy Saturday, day 8 | Your day was kept. | 9:08"
 }
@@ -174,14 +173,15 @@ const warning = "The browser won’t save, so a reload will lose this day."
 test "with the storage full, the day plays on and says that a reload will lose it" {
   tab = open_page()
   tab.set_storage_full(true)
-  play_to_first_question(tab)
+  play_to_question(tab, "9:08")
   expect tab.is_visible(warning)
   skip_to_closing(tab)
   expect text_of(tab, ".summary").starts_with("You pressed 1,839.1 L") and tab.is_visible(warning)
 }
 
 test "a save that fails leaves no older copy to pass for the day, and a later one mends it" {
-  tab = at_first_question()
+  tab = open_page(busy_address)
+  play_to_question(tab, "9:08", speed: "4×")
   tab.click("Pause")
   tab.set_storage_full(true)
   tab.click("2 min longer")
@@ -223,7 +223,8 @@ test "Back to a day that was running opens it at 9:00, and leaves the kept one" 
   tab.click("Start")
   wait(2.5s)
   tab.visit(busy_address)
-  play_the_10_20_day(tab)
+  play_to_question(tab, "10:20")
+  pause_and_book_otto(tab)
   tab.back()
   wait(5s)
   expect heading(tab) == "Quiet Tuesday, day 3 | {different} | 9:00"
@@ -237,13 +238,16 @@ test "Back to the kept day shows its latest moment" {
   wait(2.5s)
   tab.click("Pause")
   tab.visit("/")
-  play_the_10_20_day(tab)
+  for button in ["Ask me", "16×", "Resume"] { tab.click(button) }
+  take_advice_until(tab, "10:20")
+  pause_and_book_otto(tab)
   tab.back()
   expect_the_10_20_day_came_back(tab)
 }
 
 test "Back to another day's address opens that day, even if the page isn't loaded again" {
-  tab = at_first_question()
+  tab = open_page(busy_address)
+  play_to_question(tab, "9:08", speed: "4×")
   tab.visit("{busy_address}#top")
   for button in ["New day", "Set up the press", "1×", "Start"] { tab.click(button) }
   wait(2.5s)
@@ -286,7 +290,8 @@ test "a tab that was hidden stays paused, and says that a different day is kept"
   wait(running_time)
   quiet.hide()
   busy = open_page(busy_address)
-  play_the_10_20_day(busy)
+  play_to_question(busy, "10:20")
+  pause_and_book_otto(busy)
 
   quiet.show()
   wait(5s)
@@ -299,7 +304,8 @@ test "a tab that was hidden stays paused, and says that a different day is kept"
 test "the notice is in whichever tab wasn't played last" {
   set_time_limit(120s)
   (first, second) = (open_page(busy_address), open_page(busy_address))
-  play_the_10_20_day(first)
+  play_to_question(first, "10:20")
+  pause_and_book_otto(first)
   expect heading(first) == "Busy Saturday, day 8 | 10:20"
   expect heading(second) == "Busy Saturday, day 8 | {different} | 9:00"
 
@@ -326,7 +332,8 @@ test "of two tabs that are started at once, just one goes on, and its day is kep
 }
 
 test "a clock that's waiting for an answer or a dialog is paused too" {
-  tab = at_first_question()
+  tab = open_page(busy_address)
+  play_to_question(tab, "9:08", speed: "4×")
   has_dialog = each(false, true)
   if has_dialog {
     for button in ["Empty now", "How it works"] { tab.click(button) }
@@ -345,7 +352,8 @@ test "a clock that's waiting for an answer or a dialog is paused too" {
 }
 
 test "the notice goes when the kept day is dropped, or is undone to the one on screen" {
-  first = at_first_question()
+  first = open_page(busy_address)
+  play_to_question(first, "9:08", speed: "4×")
   second = open_page()
   second.click("1×")
   expect heading(first) == "Busy Saturday, day 8 | 9:08" and first.is_visible("Pause")
@@ -359,7 +367,8 @@ test "the notice goes when the kept day is dropped, or is undone to the one on s
 }
 
 test "a save that the tab didn't hear of is found as it's shown, or before its next tick" {
-  tab = at_first_question()
+  tab = open_page(busy_address)
+  play_to_question(tab, "9:08", speed: "4×")
   text = tab.stored(:local, storage_key)
   tab.visit(quiet_address)
   tab.click("Start")
@@ -374,7 +383,8 @@ test "a save that the tab didn't hear of is found as it's shown, or before its n
 }
 
 test "text that wouldn't open isn't a different day" {
-  tab = at_first_question()
+  tab = open_page(busy_address)
+  play_to_question(tab, "9:08", speed: "4×")
   text = tab.stored(:local, storage_key) else panic("nothing was kept")
   tab.visit(quiet_address)
   tab.store(:local, storage_key, each("nonsense", text.replace("52", "9223372036854775807")))

@@ -1,7 +1,7 @@
 import test_tabs { BrowserTab, becomes_true, css, wait }
 import ../page_helpers {
-  book, drag_to_top, is_asking, open_page, paused_at_question, play_to_question_at, send_home,
-  text_of, wait_for_question, wait_for_verdict,
+  book, drag_to_top, is_asking, open_page, paused_at_question, play_to_question, send_home, text_of,
+  wait_for_question, wait_for_verdict,
 }
 
 with test_tabs
@@ -74,7 +74,7 @@ test "a day that was kept with presses that added nothing still opens" {
 
 test "a question that goes away unanswered leaves the day paused" {
   tab = open_page()
-  play_to_question_at(tab, "9:08")
+  play_to_question(tab, "9:08")
   if each(true, false) { book(tab, "Nell") } else { send_home(tab, "Nell") }
   wait(20s)
   expect text_of(tab, ".clock, .play, .verdict h2") == "9:08 | Resume | Keep squeezing"
@@ -87,7 +87,7 @@ test "a question that goes away unanswered leaves the day paused" {
 test "a question that stands after a booking sets the clock going when it's answered" {
   tab = open_page()
   tab.set_frame_rate(4)
-  play_to_question_at(tab, "10:20")
+  play_to_question(tab, "10:20")
   book(tab, "Otto")
   expect is_asking(tab) and text_of(tab, ".clock, .play") == "10:20 | Pause"
   tab.click("Empty now")
@@ -101,7 +101,7 @@ test "no change to the line starts the clock, and only one that ends the questio
   change = each(LineChange.all)
   tab = open_page("/?crowd=busy&day=9")
   tab.set_frame_rate(4)
-  play_to_question_at(tab, "9:16")
+  play_to_question(tab, "9:16")
 
   var stood = List<Bool>()
   for _ in 0..8 {

@@ -1,11 +1,11 @@
 import test_tabs { css, wait }
-import ../page_helpers { open_page, play_to_first_question, text_of, wait_for_verdict }
+import ../page_helpers { open_page, play_to_question, text_of, wait_for_verdict }
 
 with test_tabs
 
 test "the chart has the load's readings, its curve and the bar, each at its height" {
   tab = open_page()
-  play_to_first_question(tab)
+  play_to_question(tab, "9:08")
   expect text_of(tab, "figcaption span, figcaption strong")
     == "Ximena’s load 1 of 1 | 56.6 L in 5 min 40 s"
   expect tab.count(css(".reading")) == 34 and tab.count(css(".stop")) == 0

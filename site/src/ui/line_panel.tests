@@ -1,6 +1,6 @@
 import test_tabs { becomes_true, css, wait }
 import ../page_helpers {
-  drag_to_top, open_page, paused_at_question, play_to_first_question, send_home, text_of,
+  drag_to_top, open_page, paused_at_question, play_to_question, send_home, text_of,
   wait_for_verdict,
 }
 
@@ -20,7 +20,7 @@ test "the line shows each grower's apples, likely turn and deadline" {
 // come at 10:17, which is none of their deadlines.
 test "in a long line, each grower who's at risk shows their own deadline, and the console counts them" {
   tab = open_page("/?crowd=festival&day=1842")
-  play_to_first_question(tab)
+  play_to_question(tab, "9:05")
   expect text_of(tab, ".waiting strong") == "Sven | Ada | Greta | Ines | Cleo"
   expect tab.texts(css(".times")) == [
     "Turn about 9:33, leaves at 10:17", "Turn about 10:06, leaves at 10:12",

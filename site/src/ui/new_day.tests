@@ -1,7 +1,7 @@
 import test_tabs { BrowserTab, css, wait }
 import ../page_helpers {
-  begin_new_day, book, drag_to_top, open_page, play_the_10_20_day, send_home, skip_to_closing,
-  text_of,
+  begin_new_day, book, drag_to_top, open_page, pause_and_book_otto, play_to_question, send_home,
+  skip_to_closing, text_of,
 }
 
 with test_tabs
@@ -71,7 +71,8 @@ test "a booking at 9:00 is warned of" {
 
 test "a different day that's kept is warned of, and Cancel leaves it" {
   tab = open_page()
-  play_the_10_20_day(tab)
+  play_to_question(tab, "10:20")
+  pause_and_book_otto(tab)
   tab.visit("/?crowd=quiet&day=3")
   expect warnings(tab) == [other]
   tab.visit("/?crowd=busy&day=8")

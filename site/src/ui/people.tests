@@ -1,5 +1,5 @@
 import test_tabs { becomes_true, css }
-import ../page_helpers { book, open_page, play_to_question_at, text_of, wait_for_verdict }
+import ../page_helpers { book, open_page, play_to_question, text_of, wait_for_verdict }
 
 with test_tabs
 
@@ -14,7 +14,7 @@ test "the picture has each grower, with a crate for each load that's still to go
 
 test "those at the back of a long line are counted, though they're out of the picture" {
   tab = open_page("/?crowd=festival&day=458")
-  play_to_question_at(tab, "9:36")
+  play_to_question(tab, "9:36")
   expect tab.is_visible("9 waiting, 6 may leave") and tab.count(css(".at-risk")) == 6
   expect text_of(tab, ".more") == "+2 more"
   expect tab.count(css(".figure")) == 1 + 7

@@ -1,6 +1,6 @@
 import test_tabs { BrowserTab, becomes_true, css }
 import ../page_helpers {
-  are_apart, drag_to_top, open_page, play_to_first_question, send_home, skip_to_closing, text_of,
+  are_apart, drag_to_top, open_page, play_to_question, send_home, skip_to_closing, text_of,
 }
 
 with test_tabs
@@ -66,7 +66,7 @@ fn expect_labels_apart(tab: BrowserTab) {
 
 test "when the results are close, no label covers another label or a dot" {
   tab = open_page()
-  play_to_first_question(tab)
+  play_to_question(tab, "9:08")
   tab.click("Pause")
   tab.click("2 min longer")
   drag_to_top(tab, "Nell")

@@ -1,14 +1,14 @@
 import test_tabs { css }
 import ../page_helpers {
-  drag_to_top, open_page, play_to_first_question, send_home, skip_to_closing, text_of,
-  wait_for_question, wait_for_verdict,
+  drag_to_top, open_page, play_to_question, send_home, skip_to_closing, text_of, wait_for_question,
+  wait_for_verdict,
 }
 
 with test_tabs
 
 test "two minutes past the advice show as liters gained, and as overtime on the timeline" {
   tab = open_page()
-  play_to_first_question(tab)
+  play_to_question(tab, "9:08", speed: "1×")
   expect text_of(tab, ".gained dd") == "0.0 L | 56.6 L against its 56.6 L"
 
   // Ximena's readings in those two minutes add up to 4.3 L.
@@ -33,7 +33,7 @@ test "two minutes past the advice show as liters gained, and as overtime on the 
 test "a grower who's sent home counts against the owner, and not the console" {
   tab = open_page()
   expect text_of(tab, ".sent-home dd") == "0 | the same as the console alone"
-  play_to_first_question(tab)
+  play_to_question(tab, "9:08")
   send_home(tab, "Nell")
   expect text_of(tab, ".sent-home dd") == "1 | 1 more than the console alone"
   expect text_of(tab, ".score.worse") == "1"

@@ -1,5 +1,5 @@
 import test_tabs { becomes_true, css, wait }
-import ../page_helpers { open_page, play_to_first_question, play_to_question_at, text_of }
+import ../page_helpers { open_page, play_to_question, text_of }
 
 with test_tabs
 
@@ -8,7 +8,7 @@ test "what has been pressed is shown in the tank and the bags" {
   expect text_of(tab, ".tank text") == "Ximena | 0.0 L | clean | clean"
 
   // Of 56.698 L, 11 have been bagged in the ten ticks since the heater reached 72 degrees.
-  play_to_first_question(tab)
+  play_to_question(tab, "9:08", speed: "1×")
   expect text_of(tab, ".tank text") == "Ximena | 45.6 L | clean | clean"
   expect tab.attribute(css(".level"), "height") == "33.6"
     and tab.attribute(css(".level"), "y") == "51.4"
@@ -38,7 +38,7 @@ test "juice is drawn going around while the heater is too cool, and never into a
 // Ximena is the third grower, and her load has slowed so much that the heater has cooled.
 test "cool juice is drawn going back to the tank that it came from" {
   tab = open_page("/?crowd=quiet&day=267")
-  play_to_question_at(tab, "9:49")
+  play_to_question(tab, "9:49")
   expect text_of(tab, ".tank text") == "clean | clean | Ximena | 7.0 L"
 
   // That tank's middle is at 802.
