@@ -1,3 +1,5 @@
+import ./helpers { usual }
+
 const alone = Situation {
   pace: 5600,
   loads_waiting: 0,
@@ -6,14 +8,9 @@ const alone = Situation {
   is_next_blocked: false,
 }
 
-// An 80 L load with a half time of a minute and a half runs at 120 / (t + 1.5)² L a minute.
-fn readings(count: Int) -> List<Milliliters> {
-  List.filled_by(count, t => 80_000 * (t + 1) / (t + 10) - 80_000 * t / (t + 9))
-}
-
 fn first_stop(situation: Situation) -> Int {
   for count in 0..120 {
-    if advise(readings(count), situation).verdict == :empty { return count }
+    if advise(usual[..count], situation).verdict == :empty { return count }
   }
 
   panic("it never said to stop")
@@ -23,7 +20,7 @@ test "with nobody waiting, it squeezes down to a trickle" {
   // The flow is 0.6 L a minute after √200 − 1.5 minutes, which is 75.9 ticks.
   expect alone.bar().total() == 600
   expect first_stop(alone) == 76
-  expect advise(readings(30), alone).verdict == :squeeze(46)
+  expect advise(usual[..30], alone).verdict == :squeeze(46)
 }
 
 test "the line raises the bar, up to the day's pace" {
@@ -45,6 +42,6 @@ test "a pasteurizer that would run dry before the next load raises the bar" {
 }
 
 test "there's no advice in the first minute" {
-  expect advise(readings(each(0..6)), alone).verdict == :measuring
-  expect advise(readings(6), alone).verdict is :squeeze(_)
+  expect advise(usual[..each(0..6)], alone).verdict == :measuring
+  expect advise(usual[..6], alone).verdict is :squeeze(_)
 }

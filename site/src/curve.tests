@@ -1,13 +1,9 @@
 import random
 import ./apples { Load, Ripeness, Variety }
-
-// What a perfect meter would read from a load of 80 liters.
-fn exact_readings(half_time: Int, count: Int) -> List<Milliliters> {
-  List.filled_by(count, t => 80_000 * (t + 1) / (t + 1 + half_time) - 80_000 * t / (t + half_time))
-}
+import ./helpers { exact_drips }
 
 test "exact readings give back their curve" {
-  curve = fit(exact_readings(each(6, 12, 24), each(6, 30, 120))) else panic("no fit")
+  curve = fit(exact_drips(80_000, each(6, 12, 24))[..each(6, 30, 120)]) else panic("no fit")
   expect curve.juice.is_near(80_000.0, 800.0)
 }
 
@@ -39,7 +35,7 @@ test "five spluttering minutes foretell the next five to within 21%" (
 
 test "there's no curve for a flow that's brief, level, rising or absent" {
   expect fit([]) is none
-  expect fit(exact_readings(12, 5)) is none
+  expect fit(exact_drips(80_000, 12)[..5]) is none
   expect fit(List.filled(9, 700)) is none
   expect fit([100, 200, 300, 400, 500, 600]) is none
   expect fit(List.filled(9, 0)) is none

@@ -1,10 +1,6 @@
 import ./apples { Ripeness, Variety }
 import ./growers { Crowd, Plan }
-import ./helpers { grower_with }
-
-// An 80 L load with a half time of a minute and a half.
-const usual: List<Milliliters> =
-  List.filled_by(120, t => 80_000 * (t + 1) / (t + 10) - 80_000 * t / (t + 9))
+import ./helpers { grower_with, slow, usual }
 
 fn run(edit day: Day, ticks: Int, policy: Policy = :console) {
   for _ in 0..ticks { day.step(policy) }
@@ -326,8 +322,6 @@ test "a day without bookings plays exactly as it always has" {
 
 // Alone, the load should run to twenty minutes. The advice comes sooner once there's a line.
 test "time that there seemed to be no room for is still given if the advice comes sooner" {
-  slow: List<Milliliters> =
-    List.filled_by(120, t => 92_000 * (t + 1) / (t + 28) - 92_000 * t / (t + 27))
   var day = Day([grower_with(0, [slow]), grower_with(1, [usual, usual, usual], arrives_at: 80)])
   run(edit day, 18 + 60)
   day.extend()

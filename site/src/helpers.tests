@@ -4,6 +4,18 @@ import ./growers { Grower, closing_time }
 import ./settings { Control }
 import ./units { Milliliters, Ticks }
 
+// What a perfect meter would read in each tick of twenty minutes, from a load with this much juice.
+pub fn exact_drips(juice: Milliliters, half_time: Ticks) -> List<Milliliters> {
+  List.filled_by(120, t => juice * (t + 1) / (t + 1 + half_time) - juice * t / (t + half_time))
+}
+
+// An 80 L load with a half time of a minute and a half. It runs at 120 / (t + 1.5)² L a minute.
+pub const usual = exact_drips(80_000, 9)
+
+// A 92 L load with a half time of four and a half minutes, like the slowest soft McIntosh. It's
+// still giving 0.69 L a minute at twenty minutes.
+pub const slow = exact_drips(92_000, 27)
+
 pub fn grower_with(
   id: Int,
   loads: List<List<Milliliters>>,

@@ -1,5 +1,5 @@
 import ./growers { Plan }
-import ./helpers { grower_with }
+import ./helpers { grower_with, slow }
 import ./units { Milliliters, minutes }
 
 fn verdict_for(juice: Int, sent_home: Int) -> Text { closing_verdict(Outcome { juice, sent_home }) }
@@ -74,11 +74,6 @@ test "the console says when it's too late for the line" {
   // The grower's row is marked either way, so the line's heading counts them.
   expect line_heading(1, day.turns()) == "1 waiting, 1 may leave"
 }
-
-// A 92 L load with a half time of four and a half minutes, like the slowest soft McIntosh. It's
-// still giving 0.69 L a minute at twenty minutes.
-const slow: List<Milliliters> =
-  List.filled_by(120, t => 92_000 * (t + 1) / (t + 28) - 92_000 * t / (t + 27))
 
 fn words_after(ticks: Int, drips: List<Milliliters>) -> Text {
   var day = Day([grower_with(0, [drips])])
