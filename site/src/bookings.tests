@@ -1,6 +1,6 @@
 import ./day { Day, Policy }
 import ./growers { Plan }
-import ./helpers { grower_with }
+import ./helpers { Step, chosen_grower, chosen_time, grower_with, meddle }
 import ./settings { Control }
 import ./units { Milliliters }
 
@@ -113,8 +113,6 @@ test "of equal waits, the longest is the earliest booking's" {
   expect longest_wait(day.line.bookings) == Wait { name: "Grower 2", ticks: minutes(15) }
 }
 
-type Meddling = wait(u8, Control) | empty | book(u8, u8) | send_home(u8) | move(u8, u8)
-
 // Takes a tick, and checks whoever it starts against a plain record of what was promised.
 fn watched_step(edit day: Day, promised: Map<Int, Int>, policy: Policy) {
   before = started(day)
@@ -135,26 +133,24 @@ fn watched_step(edit day: Day, promised: Map<Int, Int>, policy: Policy) {
 
 test "whatever the owner does, a booked grower is served once, in turn and never early" (
   plan: Plan,
-  meddlings: List<Meddling>,
+  steps: List<Step<Policy>>,
+  more_steps: List<Step<Policy>>,
   last_control: Control,
 ) {
   set_time_limit(120s)
   growers = plan.growers()
   var day = Day(growers), promised = Map<Int, Int>()
-  for meddling in meddlings {
-    ids = in_line(day) + promised.keys() + [0]
-    match meddling {
-      :wait(ticks, control) => for _ in 0..ticks {
-        watched_step(edit day, promised, control.policy)
-      }
-      :empty => day.empty()
-      :book(who, quarters) => {
-        (id, at) = (ids[who % ids.size], (day.now / 90 + 2 + quarters % 12) * 90)
+
+  // Only one step in eight moves the clock, so a single list would seldom get far into the day.
+  for step in steps + more_steps {
+    match step {
+      :wait(ticks, policy) => for _ in 0..ticks { watched_step(edit day, promised, policy) }
+      :book(who, time) => {
+        (id, at) = (chosen_grower(day, who), chosen_time(day, time))
         if day.can_book(id, at) { promised[id] = at }
         day.book(id, at)
       }
-      :send_home(who) => day.send_home(ids[who % ids.size])
-      :move(who, ahead_of) => day.move(ids[who % ids.size], ids[ahead_of % ids.size])
+      else => meddle(edit day, step)
     }
   }
 

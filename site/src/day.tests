@@ -1,6 +1,6 @@
 import ./apples { Ripeness, Variety }
 import ./growers { Crowd, Plan }
-import ./helpers { grower_with, slow, usual }
+import ./helpers { Step, grower_with, meddle, slow, usual }
 
 fn run(edit day: Day, ticks: Int, policy: Policy = :console) {
   for _ in 0..ticks { day.step(policy) }
@@ -246,25 +246,16 @@ test "the best timer for a day often beats the console, though no one timer does
   expect beaten.size == days_beaten
 }
 
-type Meddling = wait(u8, Policy) | empty | extend | send_home(u8) | to_front(u8)
-
-fn meddle(edit day: Day, meddling: Meddling) {
-  match meddling {
-    :wait(ticks, policy) => run(edit day, ticks, policy)
-    :empty => day.empty()
-    :extend => day.extend()
-    :send_home(id) => day.send_home(id % 26)
-    :to_front(id) => day.move(id % 26, day.line.waiting.first()?.id)
-  }
-}
-
 test "whatever the owner does, each grower gets all their own juice or goes home" (
   plan: Plan,
-  meddlings: List<Meddling>,
+  steps: List<Step<Policy>>,
+  more_steps: List<Step<Policy>>,
 ) {
   growers = plan.growers()
   var day = Day(growers)
-  for meddling in meddlings { meddle(edit day, meddling) }
+
+  // Only one step in eight moves the clock, so a single list would seldom get far into the day.
+  for step in steps + more_steps { meddle(edit day, step) }
   day = finished(day, :console)
 
   served = day.plant.batches.map(batch => batch.grower)

@@ -68,7 +68,7 @@ fn Copies.undo(edit self) {
 
 test "each undo gives back a copy that was taken just before the decision" (
   plan: Plan,
-  steps: List<Step>,
+  steps: List<Step<Control>>,
 ) {
   set_time_limit(120s)
   var copies = Copies { game: Game(plan) }

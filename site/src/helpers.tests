@@ -1,4 +1,5 @@
 import ./apples { Load }
+import ./day { Day, Policy }
 import ./game { Game, Move }
 import ./growers { Grower, closing_time }
 import ./settings { Control }
@@ -33,26 +34,54 @@ pub fn grower_with(
   }
 }
 
-// Something that an owner might do, for tests that generate whole days.
-pub type Step =
-  | wait(u8, Control)
+// Something that an owner might do, for tests that generate whole days. While they wait, the press
+// is left to a Control in a game, and to a Policy in a day by itself, which has no undo or reload.
+pub type Step<InCharge> =
+  | wait(u8, InCharge)
   | empty
   | extend
-  | reorder(u8, u8)
+  | reorder(u8, u8?)
   | send_home(u8)
   | book(u8, u8)
   | undo
   | reload
 
-pub fn moves_for(game: Game, step: Step) -> List<Move> {
-  ids = game.contest.owner.day.line.waiting.map(grower => grower.id)
+// This is mostly a grower who's in line or booked, but it may be any other, or nobody at all.
+pub fn chosen_grower(day: Day, choice: u8) -> Int {
+  ids = day.line.waiting.map(grower => grower.id)
+    + day.line.bookings.map(booking => booking.grower.id)
+  ids.get(choice % (ids.size + 1)) else choice % 27
+}
+
+// This is a quarter hour from 9:00 to 15:15. The low choices are the soonest that might be free.
+pub fn chosen_time(day: Day, choice: u8) -> Ticks { (day.now / 90 + 2 + choice) % 26 * 90 }
+
+pub fn moves_for(game: Game, step: Step<Control>) -> List<Move> {
+  day = game.contest.owner.day
   match step {
     :wait(ticks, control) => List.filled(ticks, Move.tick(control))
     :empty => [:empty]
     :extend => [:extend]
-    :reorder(from, to) => [:reorder(ids.get(from % 4) else from, ids.get(to % 4))]
-    :send_home(place) => [:send_home(ids.get(place % 4) else place)]
-    :book(place, quarter) => [:book(ids.get(place % 4) else place, Int(quarter % 24) * 90)]
+    :reorder(who, ahead_of) => [
+      :reorder(chosen_grower(day, who), ahead_of.map(other => chosen_grower(day, other))),
+    ]
+    :send_home(who) => [:send_home(chosen_grower(day, who))]
+    :book(who, time) => [:book(chosen_grower(day, who), chosen_time(day, time))]
     :undo | :reload => []
+  }
+}
+
+// A game refuses a move that isn't possible, but this leaves the day to cope with it.
+pub fn meddle(edit day: Day, step: Step<Policy>) {
+  match step {
+    :wait(ticks, policy) => for _ in 0..ticks { day.step(policy) }
+    :empty => day.empty()
+    :extend => day.extend()
+    :reorder(who, ahead_of) => {
+      day.move(chosen_grower(day, who), ahead_of.map(other => chosen_grower(day, other)))
+    }
+    :send_home(who) => day.send_home(chosen_grower(day, who))
+    :book(who, time) => day.book(chosen_grower(day, who), chosen_time(day, time))
+    :undo | :reload => return
   }
 }

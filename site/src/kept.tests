@@ -1,19 +1,19 @@
 import ./helpers { Step, moves_for }
 
-fn take_step(edit game: Game, step: Step) {
+fn take_step(edit game: Game, step: Step<Control>) {
   for move in moves_for(game, step) { _ = game.play(move) }
   if step == :undo { _ = game.undo() }
 }
 
 test "reloads change nothing, wherever they come" (
   plan: Plan,
-  steps: List<Step>,
+  steps: List<Step<Control>>,
   speed: Speed,
   control: Control,
 ) {
   set_time_limit(120s)
   var steady = Game(plan), reloaded = Game(plan)
-  for step in steps + [Step.reload] {
+  for step in steps + [:reload] {
     take_step(edit steady, step)
     take_step(edit reloaded, step)
     if step == :reload {
