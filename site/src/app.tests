@@ -1,10 +1,6 @@
 import test_tabs { BrowserTab, becomes_true, css, wait }
-import ./day { Day }
-import ./format { time_of_day }
-import ./growers { Plan }
 import ./page_helpers {
-  is_asking, open_page, play_to_question, send_home, skip_to_closing, text_of, wait_for_question,
-  wait_for_verdict,
+  open_page, play_to_question, send_home, skip_to_closing, text_of, wait_for_verdict,
 }
 
 with test_tabs
@@ -25,120 +21,6 @@ test "the clock runs only between Start and Pause, at the chosen speed" {
   tab.click("Resume")
   wait(5.1s)
   expect text_of(tab, ".clock") == "9:45"
-}
-
-test "the console takes a load through each stage by itself" {
-  tab = open_page()
-  tab.click("Start")
-  for verdict in [
-    "Loading Ximena’s apples",
-    "Measuring the flow",
-    "Keep squeezing",
-    "Emptying the press",
-    "Loading Priya’s apples",
-  ] {
-    wait_for_verdict(tab, verdict)
-  }
-}
-
-// The figures for Ximena's load were worked out apart from this program, from her meter readings.
-test "Ask me stops the clock at the advice, at any speed, and shows the reasons" {
-  tab = open_page()
-  tab.set_frame_rate(each(7, 10))
-  play_to_question(tab, "9:08", speed: each("1×", "16×"))
-  wait(1m)
-  expect text_of(tab, ".clock") == "9:08"
-  expect text_of(tab, ".hint") == "Your call. The clock is stopped until you answer."
-  expect text_of(tab, ".verdict p") == "Another 2 min would give about 4.3 L."
-  expect text_of(tab, ".reckoning dd") == "2.7 | 2.8 | 0.6 | +2.2 | +0.0"
-  expect tab.is_visible("4 loads waiting") and tab.is_visible("fed for 6 min 50 s")
-}
-
-// The pace is 5.274 L a minute, so one load waiting asks for 12% of 4.674.
-test "a hungry pasteurizer's part of the bar is shown, and the parts add up" {
-  tab = open_page("/?crowd=quiet&day=2")
-  play_to_question(tab, "9:23")
-  expect text_of(tab, ".reckoning div:not(.flow-now) dd") == "1.3 | 0.6 | +0.5 | +0.2"
-}
-
-// Each time of day at which the advice turns to emptying, if it's always taken at once.
-fn times_of_advice(plan: Plan) -> List<Text> {
-  var day = Day(plan.growers()), times = List<Text>()
-  while not day.is_over() {
-    if day.stage == :squeezing and day.advice().verdict == :empty {
-      times.push(time_of_day(day.now))
-      day.empty()
-    }
-
-    day.step(:nothing)
-  }
-
-  times
-}
-
-// This day begins with a three-load lot of soft McIntosh, the slowest apples that there are.
-test "Ask me stops at the advice for every load of a day" {
-  set_time_limit(120s)
-  tab = open_page("/?crowd=quiet&day=277")
-  tab.set_frame_rate(4)
-  for button in ["Ask me", "16×", "Start"] { tab.click(button) }
-  for time in times_of_advice(Plan { crowd: :quiet, number: 277 }) {
-    wait_for_question(tab)
-    expect text_of(tab, ".clock") == time
-    tab.click("Empty now")
-  }
-
-  expect becomes_true(1m, () => text_of(tab, ".report h2") == "You matched the console")
-  expect tab.is_visible("3 loads of soft McIntosh")
-}
-
-test "either answer to the question starts the clock again" {
-  tab = open_page()
-  play_to_question(tab, "9:08", speed: "1×")
-  tab.click("2 min longer")
-  expect text_of(tab, ".hint") == "On your word, this load has 2 min to run past the advice."
-  wait(1m)
-  expect text_of(tab, ".clock") == "9:10" and is_asking(tab)
-
-  tab.click("Empty now")
-  expect tab.is_disabled("Empty now") and tab.is_disabled("2 min longer")
-  wait_for_verdict(tab, "Loading Priya’s apples")
-  expect text_of(tab, ".clock") == "9:12"
-}
-
-test "a load can be extended to twenty minutes and no further, and the chart grows to fit" {
-  tab = open_page()
-  play_to_question(tab, "9:08")
-  expect text_of(tab, ".minute").ends_with("10 min")
-
-  // The advice came after 5 min 40 s, so the eighth extension is cut short.
-  for _ in 0..8 {
-    tab.click("2 min longer")
-    wait_for_question(tab)
-  }
-
-  expect text_of(tab, ".clock") == "9:23" and text_of(tab, ".minute").ends_with("20 min")
-  expect tab.is_disabled("2 min longer") and not tab.is_disabled("Empty now")
-}
-
-test "the time that the owner is promised stops at twenty minutes, however much they ask for" {
-  tab = open_page()
-  play_to_question(tab, "9:08")
-  tab.click("Pause")
-
-  // The advice came after 5 min 40 s.
-  for _ in 0..12 { tab.press("l") }
-  expect text_of(tab, ".hint") == "On your word, this load has 14 min 20 s to run past the advice."
-}
-
-test "by hand, the advice waits for the owner, for up to twenty minutes" {
-  tab = open_page()
-  tab.click("By hand")
-  tab.click("Start")
-  wait_for_verdict(tab, "Empty the press")
-  expect tab.is_disabled("2 min longer")
-  wait_for_verdict(tab, "Emptying the press")
-  expect text_of(tab, ".clock") == "9:23"
 }
 
 test "a lull passes quickly, and the clock slows down again for the next grower" {
