@@ -5,7 +5,7 @@ import ./batch { Batch }
 import ./day { Day }
 import ./keys
 import ./plant { Plant }
-import ./session
+import ./state/session
 import ./ui/console { PressConsole }
 import ./ui/ledger { Ledger }
 import ./ui/line_panel { LinePanel }

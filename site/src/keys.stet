@@ -1,6 +1,6 @@
 // The keyboard shortcuts. Space and the arrows are left to the buttons and the line.
 import widgets/shortcuts { Command, Listener }
-import ./session
+import ./state/session
 import ./settings { Speed }
 
 pub type Shortcut = toggle_clock | empty | longer | undo | speed(Speed) | help

@@ -1,4 +1,9 @@
-import test_tabs { BoundingBox, BrowserTab, becomes_true, css, open_tab }
+import test_tabs { BoundingBox, BrowserTab, becomes_true, css, open_tab, wait }
+
+pub const busy_address = "/?crowd=busy&day=8"
+pub const quiet_address = "/?crowd=quiet&day=3"
+pub const other_day_notice = "A different day is kept. Playing here will replace it."
+pub const unsaved_notice = "The browser won’t save, so a reload will lose this day."
 
 pub fn open_page(address: Str = "/") -> BrowserTab {
   tab = open_tab(address)
@@ -7,6 +12,9 @@ pub fn open_page(address: Str = "/") -> BrowserTab {
 }
 
 pub fn text_of(tab: BrowserTab, selector: Str) -> Text { tab.texts(css(selector)).join(" | ") }
+
+// The day, the notice if there is one, and the time.
+pub fn heading(tab: BrowserTab) -> Text { text_of(tab, ".top-bar hgroup p, .keeping span, .clock") }
 
 pub fn wait_for_verdict(tab: BrowserTab, verdict: Str) {
   expect becomes_true(2m, () => text_of(tab, ".verdict h2") == verdict)
@@ -81,4 +89,10 @@ pub fn book(tab: BrowserTab, name: Str, time: Str? = none) {
 pub fn pause_and_book_otto(tab: BrowserTab) {
   tab.click("Pause")
   book(tab, "Otto", time: "11:00")
+}
+
+pub fn expect_the_10_20_day_came_back(tab: BrowserTab) {
+  wait(5s)
+  expect heading(tab) == "Busy Saturday, day 8 | Your day was kept. | 10:20"
+  expect text_of(tab, ".play, .away strong") == "Resume | Otto"
 }

@@ -1,5 +1,5 @@
 #!/usr/bin/env python3
-"""Back and Forward, when Chromium brings back the page that it had. session.tests has fresh loads."""
+"""Back and Forward, when Chromium brings back the page that it had. address.tests has fresh loads."""
 import sys
 import time
 

@@ -3,7 +3,7 @@ import widgets/dialog
 import ../format { time_of_day }
 import ../growers { Grower }
 import ../offers { Offer, suggestion }
-import ../session
+import ../state/session
 import ../wording
 
 pub view ComeBack(grower: Grower) {

@@ -1,7 +1,7 @@
 // The press console: its advice, the reasons for it, and the owner's say.
 import ../advice { trickle }
 import ../format { tenths }
-import ../session
+import ../state/session
 import ../settings { Control }
 import ../wording
 import ./flow_chart { FlowChart }

@@ -3,7 +3,7 @@ import ../curve { Curve }
 import ../flow_plot { Plot, bottom, left, right, top, y }
 import ../format { duration, liters }
 import ../plant { Squeeze }
-import ../session
+import ../state/session
 import ../units { minutes, ticks_per_minute }
 
 pub view FlowChart() {

@@ -2,7 +2,7 @@
 import widgets/dialog
 import widgets/shortcuts
 import ../keys
-import ../session
+import ../state/session
 
 pub view Help() {
   <dialog.Dialog class="stack help" aria-label="How it works" on.close={session.close_prompt()}>

@@ -2,7 +2,7 @@
 import extra/data_table { column }
 import ../format { degrees, duration, liters, time_of_day }
 import ../receipts { Receipt, receipts }
-import ../session
+import ../state/session
 import ../wording
 
 pub view Ledger() {

@@ -5,7 +5,7 @@ import ../bookings { Booking }
 import ../format { time_of_day }
 import ../growers { Grower, closing_time }
 import ../line { Turn }
-import ../session
+import ../state/session
 import ../wording
 import ./colors
 

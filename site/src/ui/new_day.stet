@@ -1,7 +1,7 @@
 // The dialog for choosing another day.
 import widgets/dialog
 import ../growers { Crowd, DayNumber, Plan }
-import ../session
+import ../state/session
 
 pub view NewDay() {
   var crowd = session.contest.plan.crowd

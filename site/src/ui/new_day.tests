@@ -35,10 +35,6 @@ test "a bad day number is refused, and Cancel goes back to the day in hand" {
   expect text_of(tab, ".clock") == "9:02" and tab.is_visible("Busy Saturday, day 8")
 }
 
-test "an address that makes no sense opens the first day" {
-  expect open_page("/?crowd=mob&day=-3").is_visible("Busy Saturday, day 8")
-}
-
 test "the report leads to the same day afresh, or to the next" {
   tab = open_page("/?crowd=quiet&day=3")
   skip_to_closing(tab)

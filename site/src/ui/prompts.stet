@@ -1,6 +1,6 @@
 // The page's dialogs. The clock waits while one is open.
 import widgets/dialog
-import ../session
+import ../state/session
 import ../wording
 import ./come_back { ComeBack }
 import ./help { Help }

@@ -1,7 +1,7 @@
 // How the day came out, beside the console's day and the best way of going by the clock.
 import ../contest { outcome, try_timers }
 import ../format { liters }
-import ../session
+import ../state/session
 import ../trade_off_plot { Chart, Mark, Plot, bottom, height, left, right, width }
 import ../wording
 

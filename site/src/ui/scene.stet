@@ -1,5 +1,5 @@
 // A picture of the whole press, from the line of growers to the stack of bags.
-import ../session
+import ../state/session
 import ./landscape { Landscape }
 import ./people { People }
 import ./trailer { Trailer }

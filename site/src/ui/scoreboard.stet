@@ -1,7 +1,7 @@
 // What the owner's choices have come to, beside the same day with the console left alone.
 import ../contest { outcome }
 import ../format { duration, liters, signed_liters }
-import ../session
+import ../state/session
 import ../wording
 
 pub view Scoreboard() {

@@ -4,7 +4,7 @@ import ../diary { Diary, PressWork, Span }
 import ../format { duration, time_of_day }
 import ../growers { closing_time }
 import ../heater { Activity }
-import ../session
+import ../state/session
 import ../stacking
 import ../units { minutes }
 

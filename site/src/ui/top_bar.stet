@@ -1,7 +1,7 @@
 // The page's title, the time of day, and the controls for the clock.
 import icons { Icon }
 import ../format
-import ../session
+import ../state/session
 import ../settings { Speed }
 import ../wording
 

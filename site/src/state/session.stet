@@ -1,11 +1,11 @@
 // The page's state: the day that's being played, the clock that drives it, and the browser's copy.
 import browser
 import router
-import ./game { Game, Move, is_possible }
-import ./growers { Crowd, DayNumber, Grower, Plan }
-import ./kept { Notice, first_plan }
-import ./settings { Control, Speed }
-import ./units { Ticks }
+import ../game { Game, Move, is_possible }
+import ../growers { Crowd, DayNumber, Grower, Plan }
+import ../kept { Notice, first_plan }
+import ../settings { Control, Speed }
+import ../units { Ticks }
 
 // The clock waits while one of these dialogs is open.
 pub type Prompt = send_home(Grower) | come_back(Grower) | finish | new_day | help
