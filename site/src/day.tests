@@ -301,8 +301,8 @@ fn fingerprint(plan: Plan) -> Int {
   mixed
 }
 
-// These sums come from the version before there were bookings. Its kept days depend on them.
-test "a day without bookings plays exactly as it always has" {
+// A kept day is only its moves, so it would come back as another day if one of these sums changed.
+test "the same moves give the same day, on 90 days without bookings" {
   (crowd, sum) = each(
     (Crowd.quiet, 14_133_294_105),
     (Crowd.busy, 12_313_533_701),

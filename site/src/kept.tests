@@ -27,9 +27,10 @@ test "reloads change nothing, wherever they come" (
   expect opening(text_for(reloaded, speed, control), plan).game == steady
 }
 
+// Browsers hold text like this, so it's written out and not made by `text_for`.
 const sample = `{"plan":{"crowd":"busy","number":8},"speed":"fast","control":"ask","history":[{"move":{"tick":"ask"},"times":52},{"move":"extend","times":1},{"move":{"send_home":2},"times":1}]}`
 
-test "a day that this version kept goes on opening" {
+test "the text of a kept day opens, with its extra time and the grower who was sent home" {
   day = opening(sample, none).game.contest.owner.day
   expect (day.now, day.plant.juice(), day.overtime_left()) == (52, 56_698, 12)
   expect day.line.sent_home.map(departure => departure.grower.name) == ["Nell"]
@@ -37,7 +38,7 @@ test "a day that this version kept goes on opening" {
 
 const with_booking = sample.replace(`"send_home":2`, `"book":[2,270]`)
 
-test "so does one with a booking" {
+test "the text of a kept day opens, with its booking" {
   line = opening(with_booking, none).game.contest.owner.day.line
   expect line.bookings.map(booking => (booking.grower.name, booking.at)) == [("Nell", 270)]
 }

@@ -20,6 +20,11 @@ pub fn wait_for_verdict(tab: BrowserTab, verdict: Str) {
   expect becomes_true(2m, () => text_of(tab, ".verdict h2") == verdict)
 }
 
+pub fn pause_as_the_clock_turns(tab: BrowserTab, time: Str) {
+  expect becomes_true(2m, () => text_of(tab, ".clock") == time)
+  tab.click("Pause")
+}
+
 pub fn is_asking(tab: BrowserTab) -> Bool { tab.count(css(".asking")) == 1 }
 
 pub fn wait_for_question(tab: BrowserTab) { expect becomes_true(1m, () => is_asking(tab)) }

@@ -46,6 +46,7 @@ test "a tab that was hidden stays paused, and says that a different day is kept"
   wait(running_time)
   quiet.hide()
   busy = open_page(busy_address)
+  busy.set_frame_rate(4)
   play_to_question(busy, "10:20")
   pause_and_book_otto(busy)
 
@@ -60,6 +61,7 @@ test "a tab that was hidden stays paused, and says that a different day is kept"
 test "the notice is in whichever tab wasn't played last" {
   set_time_limit(120s)
   (first, second) = (open_page(busy_address), open_page(busy_address))
+  first.set_frame_rate(4)
   play_to_question(first, "10:20")
   pause_and_book_otto(first)
   expect heading(first) == "Busy Saturday, day 8 | 10:20"
@@ -147,6 +149,36 @@ test "text that wouldn't open isn't a different day" {
   tab.visit(quiet_address)
   tab.store(:local, "day", each("nonsense", text.replace("52", "9223372036854775807")))
   expect heading(tab) == "Quiet Tuesday, day 3 | 9:00"
+}
+
+test "a tab that gave way stays paused, even once its day is the kept one again" {
+  first = open_page(busy_address)
+  play_to_question(first, "9:08")
+  second = open_page(busy_address)
+  expect heading(second) == "Busy Saturday, day 8 | Your day was kept. | 9:08"
+
+  second.click("2 min longer")
+  expect heading(first) == "Busy Saturday, day 8 | {other_day_notice} | 9:08"
+  expect text_of(first, ".play") == "Resume"
+
+  second.click("Undo 2 min longer at 9:08")
+  expect heading(first) == "Busy Saturday, day 8 | 9:08" and text_of(first, ".play") == "Resume"
+
+  first.click("Empty now")
+  wait(5s)
+  expect heading(first) == "Busy Saturday, day 8 | 9:08"
+  expect heading(second) == "Busy Saturday, day 8 | {other_day_notice} | 9:08"
+}
+
+test "a tab whose day couldn't be brought back goes on saying so when a different one is kept" {
+  first = open_page(busy_address)
+  first.store(:local, "day", "nonsense")
+  first.reload()
+  expect text_of(first, ".keeping span") == "Your day couldn’t be brought back."
+
+  skip_to_closing(open_page(quiet_address))
+  expect first.texts(css(".keeping span"))
+    == ["Your day couldn’t be brought back.", other_day_notice]
 }
 
 // A plain model of whose day is kept and whose clock runs

@@ -3,7 +3,8 @@ import ../game { Game }
 import ../growers { Plan }
 import ../kept
 import ../page_helpers {
-  are_apart, book, gone, open_page, paused_at_question, skip_to_closing, take_advice_until, text_of,
+  are_apart, book, gone, open_page, pause_as_the_clock_turns, paused_at_question, skip_to_closing,
+  take_advice_until, text_of,
 }
 
 with test_tabs
@@ -116,6 +117,25 @@ test "a grower who's back heads the line, raises the bar, and can't be moved or 
   expect gone(tab) == ["Una", "Mateo"]
   expect text_of(tab, ".bookings")
     == "You made 3 bookings. The longest wait past a promised time was Rosa’s 13 min."
+}
+
+test "two booked growers who are kept waiting head the line in order, and both raise the bar" {
+  set_time_limit(120s)
+  tab = open_page()
+  book(tab, "Priya", "9:30")
+  book(tab, "Nell", "9:45")
+  for button in ["By hand", "Start"] { tab.click(button) }
+  pause_as_the_clock_turns(tab, "9:45")
+  expect text_of(tab, ".at-press strong") == "Ines is at the press"
+  expect text_of(tab, ".waiting strong") == "Priya | Nell | Tomas | Dov | Otto"
+  expect text_of(tab, ".line header p") == "5 waiting, 3 may leave"
+  expect text_of(tab, ".bar dd") == "3.0"
+  expect tab.is_visible("11 loads waiting, 3 may leave, 2 kept waiting")
+
+  skip_to_closing(tab)
+  expect text_of(tab, ".summary").starts_with("You pressed 1,692.4 L for 17 growers")
+  expect text_of(tab, ".bookings")
+    == "You made 2 bookings. The longest wait past a promised time was Priya’s 35 min 10 s."
 }
 
 test "bookings in the afternoon's lull serve everyone, and change no other day" {

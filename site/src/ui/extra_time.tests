@@ -1,18 +1,11 @@
 // The 2 min longer button and its key, and what the console says of the extra time.
-import test_tabs { BrowserTab, becomes_true, css }
+import test_tabs { BrowserTab, css }
 import ../page_helpers {
-  open_page, paused_at_question, play_to_question, text_of, wait_for_question, wait_for_verdict,
+  open_page, pause_as_the_clock_turns, paused_at_question, play_to_question, text_of,
+  wait_for_question, wait_for_verdict,
 }
 
 with test_tabs
-
-fn paused_as_the_clock_turns(address: Str, time: Str) -> BrowserTab {
-  tab = open_page(address)
-  tab.click("Start")
-  expect becomes_true(2m, () => text_of(tab, ".clock") == time)
-  tab.click("Pause")
-  tab
-}
 
 fn ask_for_longer(tab: BrowserTab, presses: Int) {
   for _ in 0..presses { tab.click("2 min longer") }
@@ -39,7 +32,9 @@ test "a load can be extended to twenty minutes and no further, and the chart gro
 }
 
 test "a load that should run to twenty minutes is promised no extra time" {
-  tab = paused_as_the_clock_turns("/?crowd=quiet&day=64", "9:35")
+  tab = open_page("/?crowd=quiet&day=64")
+  tab.click("Start")
+  pause_as_the_clock_turns(tab, "9:35")
   expect text_of(tab, ".verdict p").starts_with("About 10 min to go")
   expect text_of(tab, ".hint") == "The console empties each load, unless you step in."
   ask_for_longer(tab, 1)
@@ -53,7 +48,9 @@ test "a load that should run to twenty minutes is promised no extra time" {
 }
 
 test "the extra time that's shown leaves room for the time to go" {
-  tab = paused_as_the_clock_turns("/?crowd=busy&day=8", "9:05")
+  tab = open_page("/?crowd=busy&day=8")
+  tab.click("Start")
+  pause_as_the_clock_turns(tab, "9:05")
   expect text_of(tab, ".verdict p").starts_with("About 3 min 30 s to go")
   ask_for_longer(tab, 7)
   expect_extra(tab, "14 min", can_ask: true)
@@ -83,7 +80,7 @@ test "once all of the twenty minutes are asked for, no more presses are taken" {
   expect_extra(tab, "14 min", can_ask: true)
 }
 
-test "a day that was kept with presses that added nothing still opens" {
+test "a kept day opens even if some of its presses added nothing" {
   presses = `,{"move":"extend","times":1}`.repeat(10)
   history = `{"move":{"tick":"ask"},"times":52}` + presses
   start = `{"plan":{"crowd":"busy","number":8},"speed":"fast","control":"ask","history":[`
@@ -92,4 +89,26 @@ test "a day that was kept with presses that added nothing still opens" {
   tab.reload()
   expect text_of(tab, ".keeping span, .clock") == "Your day was kept. | 9:08"
   expect_extra(tab, "14 min 20 s", can_ask: false)
+}
+
+test "squeezing past the advice by hand uses up extra time, but takes none from a later press" {
+  tab = open_page()
+  play_to_question(tab, "9:08", speed: "1×")
+  tab.click("Pause")
+  ask_for_longer(tab, 2)
+  for button in ["By hand", "Resume"] { tab.click(button) }
+  pause_as_the_clock_turns(tab, "9:10")
+  tab.click("Console")
+  expect_extra(tab, "2 min 40 s", can_ask: true)
+
+  for button in ["By hand", "Resume"] { tab.click(button) }
+  pause_as_the_clock_turns(tab, "9:14")
+  tab.click("Console")
+  expect text_of(tab, ".hint") == "The console empties each load, unless you step in."
+  ask_for_longer(tab, 1)
+  expect_extra(tab, "2 min", can_ask: true)
+
+  tab.click("Resume")
+  wait_for_verdict(tab, "Emptying the press")
+  expect text_of(tab, ".clock, figcaption strong") == "9:16 | 66.9 L in 13 min"
 }

@@ -1,7 +1,7 @@
 import test_tabs { BrowserTab, css, wait }
 import ../page_helpers {
-  begin_new_day, book, drag_to_top, open_page, pause_and_book_otto, play_to_question, send_home,
-  skip_to_closing, text_of,
+  begin_new_day, book, drag_to_top, heading, open_page, pause_and_book_otto, play_to_question,
+  send_home, skip_to_closing, text_of,
 }
 
 with test_tabs
@@ -46,6 +46,14 @@ test "the report leads to the same day afresh, or to the next" {
   skip_to_closing(tab)
   tab.click("Next day")
   expect tab.is_visible("Quiet Tuesday, day 4") and tab.is_visible("Open the press")
+}
+
+test "the day after 9999 is day 1" {
+  tab = open_page("/?crowd=quiet&day=9999")
+  skip_to_closing(tab)
+  tab.click("Next day")
+  expect heading(tab) == "Quiet Tuesday, day 1 | 9:00" and text_of(tab, ".play") == "Start"
+  expect tab.address() == "/?crowd=quiet&day=1"
 }
 
 const played = "The day that you’re playing will be dropped."

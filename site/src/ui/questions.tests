@@ -4,8 +4,8 @@ import ../day { Day }
 import ../format { time_of_day }
 import ../growers { Plan }
 import ../page_helpers {
-  book, drag_to_top, is_asking, open_page, play_to_question, send_home, text_of, wait_for_question,
-  wait_for_verdict,
+  book, drag_to_top, is_asking, open_page, play_to_question, send_home, skip_to_closing, text_of,
+  wait_for_question, wait_for_verdict,
 }
 
 with test_tabs
@@ -123,4 +123,28 @@ test "no change to the line starts the clock, and only one that ends the questio
 
   expect stood.has(false)
   if change == :drag { expect stood.has(true) }
+}
+
+test "choosing Console at a question has it empty the load, which is no decision of the owner's" {
+  tab = open_page()
+  play_to_question(tab, "9:08", speed: "1×")
+  expect text_of(tab, ".verdict h2, .reckoning .total dd") == "Empty the press | 2.7 | 2.8"
+  tab.click("Console")
+  wait_for_verdict(tab, "Emptying the press")
+  expect text_of(tab, ".clock, figcaption")
+    == "9:08 | Last: Ximena’s load 1 of 1 56.6 L in 5 min 40 s"
+  expect tab.is_disabled("Undo")
+
+  skip_to_closing(tab)
+  expect text_of(tab, ".summary")
+    == "You pressed 1,839.1 L for 19 growers, and 3 went home without juice."
+}
+
+test "choosing By hand at a question lets the load run to twenty minutes, with nothing to undo" {
+  tab = open_page()
+  play_to_question(tab, "9:08", speed: "1×")
+  tab.click("By hand")
+  wait_for_verdict(tab, "Emptying the press")
+  expect text_of(tab, ".clock, figcaption strong") == "9:23 | 70.3 L in 20 min"
+  expect tab.is_disabled("Undo")
 }

@@ -185,6 +185,20 @@ test "a grower who was moved is still named once they're at the press" {
   expect text_of(tab, ".clock, .play, .waiting strong") == "9:00 | Start | Priya | Nell"
 }
 
+test "a grower who was moved by keyboard is still named once they've given up" {
+  tab = paused_at_question("10:20")
+  tab.press_in("Move Jun", "space")
+  for key in ["up", "space"] { tab.press(key) }
+  expect text_of(tab, ".waiting strong") == "Dov | Otto | Bram | Rosa | Jun | Hugo"
+
+  for button in ["Console", "4×", "Resume"] { tab.click(button) }
+  expect becomes_true(1m, () => tab.is_visible("Jun at 10:45, couldn’t wait"))
+  expect undo_name(tab) == "Undo moving Jun at 10:20"
+
+  undo(tab)
+  expect text_of(tab, ".clock, .waiting strong") == "10:20 | Dov | Otto | Bram | Rosa | Hugo | Jun"
+}
+
 test "picking a grower up and putting them back isn't a decision" {
   tab = open_page()
   for _ in 0..2 { tab.press_in("Move Nell", "space") }
