@@ -1,13 +1,9 @@
 // When to empty the press. Each minute of squeezing is a minute that the next load has to wait, so
 // the console sets a bar for what that minute is worth, and says to stop when the flow is under it.
-import ./apples { kilos_per_load, time_left_after }
+import ./apples { kilos_per_load }
 import ./curve { Curve }
+import ./press { changeover, time_left_after }
 import ./units { Milliliters, Ticks, minutes, whole_tenths }
-
-// Between two squeezes, the press is emptied and then loaded.
-pub const emptying_time = minutes(2)
-pub const loading_time = minutes(3)
-pub const changeover = emptying_time + loading_time
 
 // Flows are in milliliters a minute. Less than this isn't worth having, even with nobody waiting.
 pub const trickle = 600
@@ -93,23 +89,24 @@ pub fn advise(readings: [Milliliters], situation: Situation) -> Advice {
   claim if result.verdict is :squeeze(left) { 1 <= left <= minutes(20) - readings.size }
 
   bar = situation.bar()
-  time_left = time_left_after(readings.size)
+  ticks_squeezed = readings.size
+  time_left = time_left_after(ticks_squeezed)
   fitted = curve.fit(readings) else {
     verdict: Verdict = if time_left == 0 { :empty } else { :measuring }
     return Advice { verdict, bar, curve: none, flow: none }
   }
 
-  now = F64(readings.size)
-  flow = fitted.flow_at(now).to_int_clamped(0, Int.max_value())
+  flow = fitted.flow_at(F64(ticks_squeezed)).to_int_clamped(0, Int.max_value())
   if time_left == 0 or flow < bar.total() {
     return Advice { verdict: :empty, bar, curve: fitted, flow }
   }
 
-  ticks_left = (fitted.time_of_flow(F64(bar.total())) - now).ceil().to_int_clamped(1, time_left)
+  time_at_bar = fitted.time_of_flow(F64(bar.total()))
+  ticks_left = (time_at_bar - F64(ticks_squeezed)).ceil().to_int_clamped(1, time_left)
 
   // A few spluttering readings can look nearly level, and foretell more juice than the apples
   // weigh.
-  foretold = readings.sum() + fitted.juice_between(readings.size, readings.size + ticks_left)
+  foretold = readings.sum() + fitted.juice_between(ticks_squeezed, ticks_squeezed + ticks_left)
   verdict: Verdict = if foretold > kilos_per_load * 1000 {
     :measuring
   } else {

@@ -1,13 +1,9 @@
 // Apples, and the juice that a load of them will really give. The console never sees this curve.
 import random { Rng }
-import ./units { Milliliters, Ticks, minutes, seconds_per_tick }
+import ./press { longest_squeeze }
+import ./units { Milliliters, Ticks, seconds_per_tick }
 
 pub const kilos_per_load = 120
-
-// No load is squeezed for longer than this, whoever is in charge.
-pub const longest_squeeze = minutes(20)
-
-pub fn time_left_after(ticks_squeezed: Int) -> Int { max(longest_squeeze - ticks_squeezed, 0) }
 
 // `half_seconds` is how long ripe fruit takes to give half of its juice.
 pub table Variety | label: Str       | milliliters_per_kilo: Int | half_seconds: Int {

@@ -1,3 +1,5 @@
+import ./units { minutes }
+
 fn juice_between(load: Load, from_minute: Int, to_minute: Int) -> Int {
   load.drips[minutes(from_minute)..minutes(to_minute)].sum()
 }

@@ -1,12 +1,13 @@
 // A day at the press, a tick at a time.
-import ./advice { Advice, Situation, advise, changeover, emptying_time, loading_time }
-import ./apples { Load, longest_squeeze, time_left_after }
+import ./advice { Advice, Situation, advise }
+import ./apples { Load }
 import ./batch { Batch }
 import ./bookings { Booking }
 import ./growers { Grower, closing_time }
 import ./line { Line, Turn, appearances, is_deserted, promises, usual_load_time }
 import ./offers { Offer, offers_for }
 import ./plant { Plant, bagging_left }
+import ./press { changeover, emptying_time, loading_time, longest_squeeze, time_left_after }
 import ./units { Milliliters, Ticks, minutes, ticks_per_minute }
 
 // What the press is doing. Loading and emptying have the ticks that are left.
@@ -97,6 +98,13 @@ pub fn Day.is_over(self) -> Bool {
 
 // There's nothing to press, bag or decide until someone arrives.
 pub fn Day.is_quiet(self) -> Bool { @stage == :idle and @plant.is_drained() }
+
+// How long the load that's in the press has been squeezed. The meter takes a reading at each tick.
+pub fn Day.ticks_squeezed(self) -> Size {
+  claim result == @plant.readings().size
+
+  @plant.readings().size
+}
 
 pub fn Day.step(edit self, policy: Policy) {
   // A squeeze ends just when it's due, and otherwise the meter takes one more reading.
@@ -217,7 +225,7 @@ fn Day.call_growers(edit self) {
 // Whether the next step will begin by emptying the press.
 pub fn Day.is_due(self, policy: Policy) -> Bool {
   // The console follows its own advice, once any time that the owner asked for is up.
-  claim if policy == :console and @stage == :squeezing and @plant.readings().size < minutes(20) {
+  claim if policy == :console and @stage == :squeezing and @ticks_squeezed() < minutes(20) {
     result == (@advice().verdict == :empty and @overtime.ticks >= @allowance)
   }
 
@@ -225,30 +233,30 @@ pub fn Day.is_due(self, policy: Policy) -> Bool {
   claim if policy == :console and result and @advice() returns advice { advice.verdict == :empty }
 
   claim if @stage != :squeezing { not result }
-  claim if @stage == :squeezing and @plant.readings().size >= minutes(20) { result }
+  claim if @stage == :squeezing and @ticks_squeezed() >= minutes(20) { result }
 
   if @stage != :squeezing { return false }
-  if @plant.readings().size >= longest_squeeze { return true }
+  if @ticks_squeezed() >= longest_squeeze { return true }
 
   match policy {
     :console => @advice().verdict == :empty and @overtime_left() == 0
-    :timer(ticks) => @can_empty() and @plant.readings().size >= ticks
+    :timer(ticks) => @can_empty() and @ticks_squeezed() >= ticks
     :nothing => false
   }
 }
 
 pub fn Day.overtime_left(self) -> Int {
   // The owner is never promised time that the load won't be given.
-  claim result == 0 or @plant.readings().size + result <= minutes(20)
+  claim result == 0 or @ticks_squeezed() + result <= minutes(20)
 
-  min(max(@allowance - @overtime.ticks, 0), time_left_after(@plant.readings().size))
+  min(max(@allowance - @overtime.ticks, 0), time_left_after(@ticks_squeezed()))
 }
 
 // How long the load should run past the advice, if the owner has asked for time and not used it.
 pub fn Day.extra_time(self) -> Int? {
   spec unused = @allowance - @overtime.ticks
   spec to_go = if @advice().verdict is :squeeze(left) { left } else { 0 }
-  spec foreseen = @plant.readings().size + to_go
+  spec foreseen = @ticks_squeezed() + to_go
   claim (result is none) == (@stage != :squeezing or unused <= 0)
 
   // The time so far, the time to go and the extra time never total more than 20 minutes.
@@ -261,13 +269,13 @@ pub fn Day.extra_time(self) -> Int? {
 
   if @stage != :squeezing or @allowance <= @overtime.ticks { return none }
   forecast = if @advice().verdict is :squeeze(left) { left } else { 0 }
-  min(@overtime_left(), time_left_after(@plant.readings().size + forecast))
+  min(@overtime_left(), time_left_after(@ticks_squeezed() + forecast))
 }
 
 // What the owner can do
 
 // A load has to give its first juice, or its grower would be served nothing.
-pub fn Day.can_empty(self) -> Bool { @stage == :squeezing and not @plant.readings().is_empty() }
+pub fn Day.can_empty(self) -> Bool { @stage == :squeezing and @ticks_squeezed() > 0 }
 
 pub fn Day.empty(edit self) {
   if not @can_empty() { return }
@@ -276,13 +284,13 @@ pub fn Day.empty(edit self) {
 }
 
 pub fn Day.can_extend(self) -> Bool {
-  @stage == :squeezing and @overtime_left() < time_left_after(@plant.readings().size)
+  @stage == :squeezing and @overtime_left() < time_left_after(@ticks_squeezed())
 }
 
 // Has the console leave this load in the press for longer than it would have.
 pub fn Day.extend(edit self) {
   spec asked_for = old @overtime_left() + (if old @stage == :squeezing { minutes(2) } else { 0 })
-  claim @overtime_left() == min(asked_for, max(minutes(20) - @plant.readings().size, 0))
+  claim @overtime_left() == min(asked_for, max(minutes(20) - @ticks_squeezed(), 0))
   claim identical(self, Day { ..old self, allowance: @allowance })
 
   // The owner can ask for more time just when that adds some.
@@ -492,7 +500,7 @@ fn Day.press_free_at(self) -> Ticks {
   this_load = match @stage {
     :idle => 0
     :loading(left) => usual_load_time - loading_time + left
-    :squeezing => max(usual_load_time - loading_time - @plant.readings().size, emptying_time)
+    :squeezing => max(usual_load_time - loading_time - @ticks_squeezed(), emptying_time)
     :emptying(left) => left
   }
 
@@ -516,7 +524,7 @@ spec fn pressing_left(day: Day) -> Int {
   match day.stage {
     :idle => loads + loading_time + 1
     :loading(left) => loads + left
-    :squeezing => loads - min(day.plant.readings().size, longest_squeeze)
+    :squeezing => loads - min(day.ticks_squeezed(), longest_squeeze)
     :emptying(left) => loads + loading_time + 1 + left
   }
 }

@@ -105,10 +105,10 @@ test "a whole day goes the same way whatever was left in the pomace" (plan: Plan
 test "each extension adds two minutes past the advice, and its juice is counted" {
   var day = Day([grower_with(0, [usual, usual])])
   run_until_due(edit day)
-  advised = day.plant.readings().size
+  advised = day.ticks_squeezed()
   for _ in 0..2 { day.extend() }
   run_until_due(edit day)
-  expect day.plant.readings().size == advised + 24
+  expect day.ticks_squeezed() == advised + 24
   expect day.overtime == Overtime { ticks: 24, juice: usual[advised..advised + 24].sum() }
 
   // The next load goes back to the console's own timing.

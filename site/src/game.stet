@@ -1,9 +1,9 @@
 // A contest together with the moves that led to it, from which it can be played again.
 import json { Json }
-import ./apples { longest_squeeze }
 import ./contest { Contest }
 import ./growers { Plan }
 import ./line { promises }
+import ./press { longest_squeeze }
 import ./settings { Control }
 import ./units { Ticks }
 
@@ -33,7 +33,7 @@ pub fn is_possible(contest: Contest, move: Move) -> Bool {
     :empty => day.can_empty()
 
     // This allows more than `Day.can_extend`, since kept days may have presses that added nothing.
-    :extend => day.stage == :squeezing and day.plant.readings().size < longest_squeeze
+    :extend => day.stage == :squeezing and day.ticks_squeezed() < longest_squeeze
     :reorder(id, _) | :send_home(id) => day.line.waiting.any(grower => grower.id == id)
     :book(id, at) => day.can_book(id, at)
   }

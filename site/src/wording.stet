@@ -1,6 +1,5 @@
 // What the console says, in the owner's words.
-import ./advice { Advice, Situation, changeover }
-import ./apples { longest_squeeze, time_left_after }
+import ./advice { Advice, Situation }
 import ./bookings { Booking, longest_wait }
 import ./contest { Outcome }
 import ./curve { fewest_readings }
@@ -11,15 +10,14 @@ import ./growers { Grower, closing_time }
 import ./kept { Notice }
 import ./line { Reason, Turn }
 import ./offers { Offer }
+import ./press { changeover, longest_squeeze, time_left_after }
 
 pub type Tone = calm | go | stop
 pub data Headline { title: Text, detail: Text, tone: Tone = :calm }
 
 pub fn headline(day: Day, advice: Advice) -> Headline {
   // During a squeeze, the words come from the advice alone, so they're as blind as it is.
-  claim if day.stage == :squeezing {
-    result == verdict_headline(advice, day.plant.readings().size)
-  }
+  claim if day.stage == :squeezing { result == verdict_headline(advice, day.ticks_squeezed()) }
 
   name = day.plant.batches.last()?.grower.name else ""
   match day.stage {
@@ -28,7 +26,7 @@ pub fn headline(day: Day, advice: Advice) -> Headline {
       title: "Loading {name}’s apples",
       detail: "The squeeze starts in {duration(left)}.",
     }
-    :squeezing => verdict_headline(advice, day.plant.readings().size)
+    :squeezing => verdict_headline(advice, day.ticks_squeezed())
     :emptying(left) => Headline {
       title: "Emptying the press",
       detail: "The pomace will be out in {duration(left)}.",
@@ -55,8 +53,8 @@ fn idle_headline(day: Day) -> Headline {
   }
 }
 
-fn verdict_headline(advice: Advice, now: Int) -> Headline {
-  if now >= longest_squeeze {
+fn verdict_headline(advice: Advice, ticks_squeezed: Int) -> Headline {
+  if ticks_squeezed >= longest_squeeze {
     return Headline {
       title: "Empty the press",
       detail: "No load is squeezed for more than {duration(longest_squeeze)}.",
@@ -67,7 +65,7 @@ fn verdict_headline(advice: Advice, now: Int) -> Headline {
   if advice.verdict == :measuring {
     return Headline {
       title: "Measuring the flow",
-      detail: if now < fewest_readings {
+      detail: if ticks_squeezed < fewest_readings {
         "It takes a minute to fit a curve."
       } else {
         "It’s too soon to say how long it needs."
@@ -77,7 +75,7 @@ fn verdict_headline(advice: Advice, now: Int) -> Headline {
 
   curve = advice.curve else panic("advice before the limit comes from a curve")
   if advice.verdict is :squeeze(left) {
-    gain = liters(curve.juice_between(now, now + left))
+    gain = liters(curve.juice_between(ticks_squeezed, ticks_squeezed + left))
     return Headline {
       title: "Keep squeezing",
       detail: "About {duration(left)} to go, for {gain} more.",
@@ -85,8 +83,8 @@ fn verdict_headline(advice: Advice, now: Int) -> Headline {
     }
   }
 
-  longer = min(extension, time_left_after(now))
-  gain = liters(curve.juice_between(now, now + longer))
+  longer = min(extension, time_left_after(ticks_squeezed))
+  gain = liters(curve.juice_between(ticks_squeezed, ticks_squeezed + longer))
   Headline {
     title: "Empty the press",
     detail: "Another {duration(longer)} would give about {gain}.",

@@ -98,7 +98,7 @@ test "near twenty minutes, the console only offers the time that's left" {
 test "the console gives no forecast while its curve holds more juice than the apples could" {
   var day = Day(Plan { crowd: :festival, number: 3376 }.growers())
   while day.now < 89 { day.step(:console) }
-  expect day.plant.readings().size == 6
+  expect day.ticks_squeezed() == 6
   expect headline(day, day.advice())
     == Headline { title: "Measuring the flow", detail: "It’s too soon to say how long it needs." }
 

@@ -30,21 +30,21 @@ pub view FlowChart() {
 }
 
 view Chart(squeeze: Squeeze, is_live: Bool) {
-  live now = squeeze.readings.size
+  live ticks_squeezed = squeeze.readings.size
   live stop = if is_live and session.advice.verdict is :squeeze(ticks) {
-    some(@now + ticks)
+    some(@ticks_squeezed + ticks)
   } else {
     none
   }
 
-  live plot = Plot(@stop else @now)
+  live plot = Plot(@stop else @ticks_squeezed)
   live fitted = curve.fit(squeeze.readings)
 
   <figcaption class="number">
     <span>
       if not is_live { "Last: " } "{squeeze.name}’s load {squeeze.number} of {squeeze.of}"
     </span>
-    <strong>"{liters(squeeze.readings.sum())} in {duration(@now)}"</strong>
+    <strong>"{liters(squeeze.readings.sum())} in {duration(@ticks_squeezed)}"</strong>
   </figcaption>
   <svg
     viewBox="0 0 {flow_plot.width} {flow_plot.height}"
@@ -53,7 +53,9 @@ view Chart(squeeze: Squeeze, is_live: Bool) {
     class.past={not is_live}
   >
     <Axes plot={@plot}/>
-    if @fitted is some(line) { <Fit plot={@plot} fitted={line} now={@now}/> }
+    if @fitted is some(line) {
+      <Fit plot={@plot} fitted={line} ticks_squeezed={@ticks_squeezed}/>
+    }
     for tick, reading in squeeze.readings key tick {
       <circle
         class="reading"
@@ -84,12 +86,12 @@ view Axes(plot: Plot) {
   <text x="0" y="12">"L/min"</text>
 }
 
-view Fit(plot: Plot, fitted: Curve, now: Int) {
-  live so_far = plot.trace(fitted, 0, now)
+view Fit(plot: Plot, fitted: Curve, ticks_squeezed: Int) {
+  live so_far = plot.trace(fitted, 0, ticks_squeezed)
 
-  <polygon class="juice" points="{left},{bottom} {@so_far} {plot.x(F64(now))},{bottom}"/>
+  <polygon class="juice" points="{left},{bottom} {@so_far} {plot.x(F64(ticks_squeezed))},{bottom}"/>
   <polyline class="fit" points={@so_far}/>
-  <polyline class="fit forecast" points={plot.trace(fitted, now, plot.ticks)}/>
+  <polyline class="fit forecast" points={plot.trace(fitted, ticks_squeezed, plot.ticks)}/>
 }
 
 view Bar(plot: Plot, stop: Int?) {

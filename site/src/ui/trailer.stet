@@ -1,10 +1,10 @@
 // The machines on the trailer, and the pipes between them.
-import ../advice { emptying_time, loading_time }
 import ../batch { Batch, bag_size }
 import ../day { Day }
 import ../format { degrees, liters }
 import ../heater { Heater, air_temperature, safe_temperature, working_temperature }
 import ../plant { Plant, tank_count }
+import ../press { emptying_time, loading_time }
 import ./colors
 
 const layers = 6
