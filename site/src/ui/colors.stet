@@ -1,8 +1,28 @@
 // The colors that tell growers and their apples apart.
+import colors { Color }
 import ../apples { Variety }
+import ../growers { Crowd }
+
+// A grower's own color, and its darker shades.
+pub data Shades { plain: Color, name_tag: Color, sleeve: Color, cap: Color }
+
+const most_growers = Crowd.all.map(crowd => crowd.growers).max() else 0
+
+// These are worked out as the page is built, so it carries no code for reading colors.
+const shades_by_id = List.filled_by(most_growers, id => Shades {
+  plain: shade(id, 44),
+  name_tag: shade(id, 34),
+  sleeve: shade(id, 33),
+  cap: shade(id, 30),
+})
 
 // Growers who arrive one after another get hues that are far apart.
-pub fn hue(grower_id: Int) -> Int { (205 + grower_id * 137) % 360 }
+fn shade(grower_id: Int, lightness: Int) -> Color {
+  hue = (205 + grower_id * 137) % 360
+  colors.parse("hsl({hue} 48% {lightness}%)") else panic("that's how CSS writes a color")
+}
+
+pub fn of_grower(id: Int) -> Shades { shades_by_id[id] }
 
 pub table skin(variety: Variety) -> Literal {
   :gravenstein    => "#e2672b"

@@ -122,7 +122,7 @@ view Away(bookings: [Booking]) {
 
 view Name(grower: Grower) {
   <strong>
-    <span class="dot" style.background-color="hsl({colors.hue(grower.id)} 48% 44%)"></span>
+    <span class="dot" style.background-color="{colors.of_grower(grower.id).plain}"></span>
     {grower.name}
   </strong>
 }

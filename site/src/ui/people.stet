@@ -67,13 +67,13 @@ view Person(id: Int) {
   <g transform="translate(-6 0) scale({0.94 + F64(id % 4) * 0.04})">
     <ellipse class="shadow" cx="8" rx="24" ry="3"/>
     <path class="legs" d="M-4-24V-2M4-24V-2"/>
-    <path d="M-10-20v-20a10 9 0 0 1 20 0v20z" fill="hsl({colors.hue(id)} 48% 44%)"/>
-    <path class="arm" d="M0-41q2 9 9 12" stroke="hsl({colors.hue(id)} 48% 33%)"/>
+    <path d="M-10-20v-20a10 9 0 0 1 20 0v20z" fill="{colors.of_grower(id).plain}"/>
+    <path class="arm" d="M0-41q2 9 9 12" stroke="{colors.of_grower(id).sleeve}"/>
     <circle class="head-{id % 4}" cy="-56" r="8"/>
     <circle class="eye" cx="4" cy="-56" r="1"/>
     match id % 3 {
       0 => <path class="straw-hat" d="M-13-59h26l-6-3l-2-6h-10l-2 6z"/>
-      1 => <path d="M-8-58a8 8 0 0 1 16-2l6 2z" fill="hsl({colors.hue(id)} 48% 30%)"/>
+      1 => <path d="M-8-58a8 8 0 0 1 16-2l6 2z" fill="{colors.of_grower(id).cap}"/>
       else => <path class="hair" d="M8-59a8.5 8.5 0 0 0-17 2l-1 10q8-1 8-11z"/>
     }
   </g>

@@ -132,7 +132,7 @@ view Tank(x: Int, batch: Batch?) {
         width="54"
         height="17"
         rx="4"
-        fill="hsl({colors.hue(held.grower.id)} 48% 34%)"
+        fill="{colors.of_grower(held.grower.id).name_tag}"
       />
       <text class="name" y="17.5">{held.grower.name}</text>
       <text class="amount" y="38">{liters(held.in_tank)}</text>
@@ -188,7 +188,7 @@ view Stack(batch: Batch) {
   for bag in 0..batch.bags {
     <g class="box" transform="translate({1088 + bag % 5 * 18} {213 - bag / 5 * 15})">
       <rect width="17" height="14" rx="1.5"/>
-      <circle cx="8.5" cy="7" r="3.5" fill="hsl({colors.hue(batch.grower.id)} 48% 44%)"/>
+      <circle cx="8.5" cy="7" r="3.5" fill="{colors.of_grower(batch.grower.id).plain}"/>
     </g>
   }
   if batch.is_finished() and batch.remainder > 0 {
