@@ -19,8 +19,8 @@ pub type Stage = idle | loading(Int) | squeezing | emptying(Int)
 // What empties the press when the owner doesn't.
 pub type Policy = console | timer(Ticks) | nothing
 
-// Squeezing that went on while the console was saying to stop.
-pub data Overtime { ticks: Ticks = 0, juice: Int = 0 }
+// Squeezing that went on while the console was saying to stop, whether by hand or on extra time.
+pub data PastAdvice { ticks: Ticks = 0, juice: Int = 0 }
 
 pub type Day {
   pub readonly now: Ticks = 0,
@@ -30,11 +30,10 @@ pub type Day {
 
   // The ticks that the press has spent on loads, which leaves out those when it stood idle.
   working_ticks: Ticks = 0,
-  pub readonly overtime_today: Overtime = Overtime {},
-  pub readonly overtime: Overtime = Overtime {},
+  pub readonly past_advice_today: PastAdvice = PastAdvice {},
 
-  // How many ticks of overtime the owner has asked for on this load.
-  allowance: Int = 0,
+  // What's left of the extra time that the owner has asked for on this load.
+  unused_extra_time: Ticks = 0,
 
   // The id of everyone who comes today, which only the claims use.
   invited: List<Int>,
@@ -65,7 +64,8 @@ pub type Day {
   claim if @stage is :emptying(left) { 1 <= left <= emptying_time }
 
 pub fn Day.new(growers: [Grower]) -> Day {
-  claim result.allowance == 0 and result.overtime.ticks == 0 and result.working_ticks == 0
+  claim result.unused_extra_time == 0 and result.working_ticks == 0
+  claim result.past_advice_today.ticks == 0
   claim result.invited == growers.map(grower => grower.id)
 
   var early_line = Line(growers)
@@ -120,12 +120,13 @@ pub fn Day.step(edit self, policy: Policy) {
   // The counts that the console decides by follow the press and the advice, and nothing else.
   claim @working_ticks == old @working_ticks + (if old @stage == :idle { 0 } else { 1 })
   claim if @stage == :loading(loading_time) {
-    @allowance == 0 and @overtime.ticks == 0
+    @unused_extra_time == 0 and @past_advice_today.ticks == old @past_advice_today.ticks
   } else {
-    is_overtime =
+    is_past_advice =
       old @stage == :squeezing and @stage == :squeezing and old @advice().verdict == :empty
-    @allowance == old @allowance
-      and @overtime.ticks == old @overtime.ticks + (if is_overtime { 1 } else { 0 })
+    used = if is_past_advice { 1 } else { 0 }
+    @unused_extra_time == max(old @unused_extra_time - used, 0)
+      and @past_advice_today.ticks == old @past_advice_today.ticks + used
   }
 
   // No bag gains any juice in a tick that leaves the heater under 72 °C.
@@ -195,17 +196,13 @@ fn Day.work_press(edit self) {
 fn Day.squeeze(edit self) {
   proved require @stage == :squeezing
 
-  is_overtime = @advice().verdict == :empty
+  is_past_advice = @advice().verdict == :empty
   juice = @plant.squeeze()
-  if is_overtime {
-    @overtime.add(juice)
-    @overtime_today.add(juice)
+  if is_past_advice {
+    @past_advice_today.ticks += 1
+    @past_advice_today.juice += juice
+    if @unused_extra_time > 0 { @unused_extra_time -= 1 }
   }
-}
-
-fn Overtime.add(edit self, juice: Int) {
-  @ticks += 1
-  @juice += juice
 }
 
 // A grower's loads are pressed one after another, and the next grower needs a tank of their own.
@@ -218,8 +215,7 @@ fn Day.call_growers(edit self) {
 
   if @plant.has_apples() {
     @stage = :loading(loading_time)
-    @overtime = Overtime {}
-    @allowance = 0
+    @unused_extra_time = 0
   }
 }
 
@@ -227,7 +223,7 @@ fn Day.call_growers(edit self) {
 pub fn Day.is_due(self, policy: Policy) -> Bool {
   // The console follows its own advice, once any time that the owner asked for is up.
   claim if policy == :console and @stage == :squeezing and @ticks_squeezed() < minutes(20) {
-    result == (@advice().verdict == :empty and @overtime.ticks >= @allowance)
+    result == (@advice().verdict == :empty and @unused_extra_time == 0)
   }
 
   // It never empties a load, or stops to ask, while it's advising anything else.
@@ -240,7 +236,7 @@ pub fn Day.is_due(self, policy: Policy) -> Bool {
   if @ticks_squeezed() >= longest_squeeze { return true }
 
   match policy {
-    :console => @advice().verdict == :empty and @overtime_left() == 0
+    :console => @advice().verdict == :empty and @unused_extra_time == 0
     :timer(ticks) => @can_empty() and @ticks_squeezed() >= ticks
     :nothing => false
   }

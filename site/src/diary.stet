@@ -3,7 +3,7 @@ import ./day { Day, Policy, work_left }
 import ./growers { Grower }
 import ./heater { Activity }
 
-pub type PressWork = idle | changeover | squeezing | overtime
+pub type PressWork = idle | changeover | squeezing | past_advice
 
 // A stretch of ticks that were all spent in the same way.
 pub data Span<T> { from: Int, ticks: Int, spent: T }
@@ -35,7 +35,7 @@ fn press_work(day: Day) -> PressWork {
   match day.stage {
     :idle => :idle
     :loading(_) | :emptying(_) => :changeover
-    :squeezing => if day.advice().verdict == :empty { :overtime } else { :squeezing }
+    :squeezing => if day.advice().verdict == :empty { :past_advice } else { :squeezing }
   }
 }
 

@@ -26,6 +26,6 @@ test "keeping a diary doesn't change the day, and it covers every tick" (
 
   expect diary.day == day and diary.reheating_ticks() == reheating
   expect diary.press.sum(span => span.ticks) == day.now
-  expect diary.press.filter(span => span.spent == :overtime).sum(span => span.ticks)
-    == day.overtime_today.ticks
+  expect diary.press.filter(span => span.spent == :past_advice).sum(span => span.ticks)
+    == day.past_advice_today.ticks
 }

@@ -3,7 +3,6 @@ import json { Json }
 import ./contest { Contest }
 import ./growers { Plan }
 import ./line { promises }
-import ./press { longest_squeeze }
 import ./settings { Control }
 import ./units { Ticks }
 
@@ -31,9 +30,7 @@ pub fn is_possible(contest: Contest, move: Move) -> Bool {
   match move {
     :tick(_) | :finish => not contest.is_over()
     :empty => day.can_empty()
-
-    // This allows more than `Day.can_extend`, since kept days may have presses that added nothing.
-    :extend => day.stage == :squeezing and day.ticks_squeezed() < longest_squeeze
+    :extend => day.can_replay_extend()
     :reorder(id, _) | :send_home(id) => day.line.waiting.any(grower => grower.id == id)
     :book(id, at) => day.can_book(id, at)
   }

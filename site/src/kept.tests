@@ -32,7 +32,7 @@ const sample = `{"plan":{"crowd":"busy","number":8},"speed":"fast","control":"as
 
 test "the text of a kept day opens, with its extra time and the grower who was sent home" {
   day = opening(sample, none).game.contest.owner.day
-  expect (day.now, day.plant.juice(), day.overtime_left()) == (52, 56_698, 12)
+  expect (day.now, day.plant.juice(), day.extra_time(:console)) == (52, 56_698, :expected(12))
   expect day.line.sent_home.map(departure => departure.grower.name) == ["Nell"]
 }
 

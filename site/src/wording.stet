@@ -3,7 +3,7 @@ import ./advice { Advice, Situation }
 import ./bookings { Booking, longest_wait }
 import ./contest { Outcome }
 import ./curve { fewest_readings }
-import ./day { Day, extension }
+import ./day { Day, ExtraTime, extra_time_per_press }
 import ./format { duration, liters, time_of_day }
 import ./game { Decision }
 import ./growers { Grower, closing_time }
@@ -83,7 +83,7 @@ fn verdict_headline(advice: Advice, ticks_squeezed: Int) -> Headline {
     }
   }
 
-  longer = min(extension, time_left_after(ticks_squeezed))
+  longer = min(extra_time_per_press, time_left_after(ticks_squeezed))
   gain = liters(curve.juice_between(ticks_squeezed, ticks_squeezed + longer))
   Headline {
     title: "Empty the press",
@@ -92,12 +92,12 @@ fn verdict_headline(advice: Advice, ticks_squeezed: Int) -> Headline {
   }
 }
 
-pub fn about_extra_time(ticks: Int) -> Text {
-  if ticks == 0 {
-    return "This load should reach the 20-minute limit, so there’s no time to add."
+pub fn about_extra_time(extra_time: ExtraTime) -> Text? {
+  match extra_time {
+    :not_asked_for => none
+    :no_room => "This load should reach the 20-minute limit, so there’s no time to add."
+    :expected(ticks) => "On your word, this load has {duration(ticks)} to run past the advice."
   }
-
-  "On your word, this load has {duration(ticks)} to run past the advice."
 }
 
 pub fn line_reason(situation: Situation) -> Text {

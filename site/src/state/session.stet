@@ -49,7 +49,7 @@ pub live is_other_day_kept = @other_game is not none
 live ticks_per_second = (if @today.is_quiet() { Speed.fastest } else { @speed }).ticks_per_second
 
 pub live can_empty = is_possible(@contest, :empty)
-pub live can_extend = @today.can_extend() and @control != :by_hand
+pub live can_extend = @today.can_extend(@control.policy)
 pub live decision_to_undo = @game.decision_to_undo()
 
 task run_clock {

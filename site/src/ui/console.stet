@@ -82,7 +82,7 @@ view Reckoning() {
 }
 
 view Controls() {
-  live extra_time = if session.control == :by_hand { none } else { session.today.extra_time() }
+  live about_extra_time = wording.about_extra_time(session.today.extra_time(session.control.policy))
 
   <footer>
     <div class="segmented" role="group" aria-label="Who empties the press">
@@ -92,11 +92,11 @@ view Controls() {
         </button>
       }
     </div>
-    <p class="hint" class.notice={session.is_asking or @extra_time is not none}>
+    <p class="hint" class.notice={session.is_asking or @about_extra_time is not none}>
       if session.is_asking {
         "Your call. The clock is stopped until you answer."
-      } else if @extra_time is some(ticks) {
-        {wording.about_extra_time(ticks)}
+      } else if @about_extra_time is some(words) {
+        {words}
       } else {
         {session.control.hint}
       }

@@ -6,6 +6,6 @@ dt { color: var(--foreground); font-weight: 600; }
 dd { margin: 0; color: var(--muted-foreground); font-size: 0.8125rem; }
 
 .score { color: var(--foreground); font-size: 2rem; font-weight: 700; line-height: 1.2; }
-.overtime .score { font-size: 1.4rem; }
+.past_advice .score { font-size: 1.4rem; }
 .better { color: var(--success); }
 .worse { color: var(--destructive); }

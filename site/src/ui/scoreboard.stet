@@ -8,7 +8,7 @@ pub view Scoreboard() {
   live ours = outcome(session.today)
   live theirs = outcome(session.contest.console.day)
   live difference = session.contest.difference()
-  live overtime = session.today.overtime_today
+  live past_advice = session.today.past_advice_today
 
   <section class="panel scoreboard" aria-label="Score">
     <h2>"You and the console"</h2>
@@ -36,10 +36,10 @@ pub view Scoreboard() {
         </dd>
         <dd>{wording.sent_home_compared(@difference.sent_home)}</dd>
       </div>
-      <div class="overtime">
+      <div class="past_advice">
         <dt>"Squeezed past the advice"</dt>
-        <dd class="score">{liters(@overtime.juice)}</dd>
-        <dd>"in {duration(@overtime.ticks)} of the press’s time"</dd>
+        <dd class="score">{liters(@past_advice.juice)}</dd>
+        <dd>"in {duration(@past_advice.ticks)} of the press’s time"</dd>
       </div>
     </dl>
   </section>

@@ -6,7 +6,7 @@ import ../page_helpers {
 
 with test_tabs
 
-test "two minutes past the advice show as liters gained, and as overtime on the timeline" {
+test "two minutes past the advice show as liters gained, and on the timeline" {
   tab = open_page()
   play_to_question(tab, "9:08", speed: "1×")
   expect text_of(tab, ".gained dd") == "0.0 L | 56.6 L against its 56.6 L"
@@ -15,19 +15,19 @@ test "two minutes past the advice show as liters gained, and as overtime on the 
   tab.click("2 min longer")
   wait_for_question(tab)
   expect text_of(tab, ".gained dd") == "+4.3 L | 60.9 L against its 56.6 L"
-  expect text_of(tab, ".overtime dd") == "4.3 L | in 2 min of the press’s time"
+  expect text_of(tab, ".past_advice dd") == "4.3 L | in 2 min of the press’s time"
   expect text_of(tab, ".score.better") == "+4.3 L"
 
-  expect tab.attribute(css(".lane:nth-child(1) .overtime"), "d") == "M52 9h12"
+  expect tab.attribute(css(".lane:nth-child(1) .past_advice"), "d") == "M52 9h12"
   expect tab.attribute(css(".lane:nth-child(1) .squeezing"), "d") == "M18 9h34"
   expect tab.attribute(css(".lane:nth-child(2) .changeover"), "d") == "M0 9h18M52 9h12"
   expect tab.attribute(css(".lane:nth-child(2) .reheating"), "d") == "M19 25h23"
   expect text_of(tab, ".lane:nth-child(1) small") == "3 min 50 s reheating"
 
-  // The overtime is the whole day's, so it stays when the next load goes in.
+  // This figure is the whole day's, so it stays when the next load goes in.
   tab.click("Empty now")
   wait_for_verdict(tab, "Loading Priya’s apples")
-  expect text_of(tab, ".overtime .score") == "4.3 L"
+  expect text_of(tab, ".past_advice .score") == "4.3 L"
 }
 
 test "a grower who's sent home counts against the owner, and not the console" {

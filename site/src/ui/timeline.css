@@ -1,5 +1,5 @@
 .squeezing { --color: #e9a227; }
-.overtime { --color: #c23a1c; }
+.past_advice { --color: #c23a1c; }
 .changeover { --color: light-dark(#dccdb2, #55493c); }
 .bagging { --color: #5f9160; }
 .reheating { --color: #4fb0e6; }

@@ -33,7 +33,7 @@ pub view Timeline() {
       <h2>"Where the time went"</h2>
       <ul class="legend">
         <li><span class="key squeezing"></span>"squeezing"</li>
-        <li><span class="key overtime"></span>"past the advice"</li>
+        <li><span class="key past_advice"></span>"past the advice"</li>
         <li><span class="key changeover"></span>"changing loads"</li>
         <li><span class="key bagging"></span>"bagging"</li>
         <li><span class="key reheating"></span>"reheating"</li>
@@ -71,7 +71,7 @@ view Lane(label: Str, diary: Diary, length: Int, gap: Int) {
         role="img"
         aria-label="{label}: the press above, and the pasteurizer below"
       >
-        for work in [PressWork.changeover, :squeezing, :overtime] {
+        for work in [PressWork.changeover, :squeezing, :past_advice] {
           <path class="press {work.name}" d={strokes(diary.press, work, 9)}/>
         }
         for activity in [Activity.bagging, :reheating] {

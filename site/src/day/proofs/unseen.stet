@@ -21,7 +21,7 @@ pub proof fn advice_ignores_what_is_unseen(one: Day, other: Day) {
 // The same goes for the decision that empties the press, or stops the clock to ask.
 pub proof fn emptying_ignores_what_is_unseen(one: Day, other: Day, policy: Policy) {
   require look_alike(one, other)
-  require (one.allowance, one.overtime.ticks) == (other.allowance, other.overtime.ticks)
+  require one.unused_extra_time == other.unused_extra_time
   claim if one.is_due(policy) returns is_due {
     if other.is_due(policy) returns is_other_due { is_due == is_other_due }
   }
