@@ -11,7 +11,7 @@ import ./press { changeover, emptying_time, loading_time, longest_squeeze, time_
 import ./units { Milliliters, Ticks, minutes, ticks_per_minute }
 
 part day/console, day/extra_time, day/moves
-part day/proofs/ending, day/proofs/promises, day/proofs/unseen
+part day/proofs/ending, day/proofs/promises, day/proofs/tick, day/proofs/unseen
 
 // What the press is doing. Loading and emptying have the ticks that are left.
 pub type Stage = idle | loading(Int) | squeezing | emptying(Int)
@@ -102,75 +102,26 @@ pub fn Day.is_quiet(self) -> Bool { @stage == :idle and @plant.is_drained() }
 
 // How long the load that's in the press has been squeezed. The meter takes a reading at each tick.
 pub fn Day.ticks_squeezed(self) -> Size {
+  // The claims about the 20 minutes use this too, so a slip here mustn't go unnoticed.
   claim result == @plant.readings().size
 
   @plant.readings().size
 }
 
+// day/proofs/tick.stet spells out the rules that are named here.
 pub fn Day.step(edit self, policy: Policy) {
-  // A squeeze ends just when it's due, and otherwise the meter takes one more reading.
-  claim if old @stage == :squeezing {
-    if old @is_due(policy) {
-      @stage is :emptying(_)
-    } else {
-      @stage == :squeezing and @plant.readings().size == old @plant.readings().size + 1
-    }
-  }
-
-  // The counts that the console decides by follow the press and the advice, and nothing else.
-  claim @working_ticks == old @working_ticks + (if old @stage == :idle { 0 } else { 1 })
-  claim if @stage == :loading(loading_time) {
-    @unused_extra_time == 0 and @past_advice_today.ticks == old @past_advice_today.ticks
-  } else {
-    is_past_advice =
-      old @stage == :squeezing and @stage == :squeezing and old @advice().verdict == :empty
-    used = if is_past_advice { 1 } else { 0 }
-    @unused_extra_time == max(old @unused_extra_time - used, 0)
-      and @past_advice_today.ticks == old @past_advice_today.ticks + used
-  }
-
-  // No bag gains any juice in a tick that leaves the heater under 72 °C.
-  claim if @plant.heater.temperature < 720 {
-    every place, batch in old @plant.batches { @plant.batches[place].bagged() == batch.bagged() }
-  }
-
-  // Nobody is sent home or booked in the owner's name. From 15:00, only booked growers are started.
-  claim Line.send_home never called and Line.book never called
-  claim if @now >= minutes(6 * 60) {
-    @plant.batches.size + @line.promises_left()
-      == old @plant.batches.size + old @line.promises_left()
-  }
-
-  // Every booking stays, with its time.
-  claim promises(@line) == promises(old @line)
-
-  // Once a booked grower's time has come, only they or an earlier booking can be started.
-  claim @plant.batches.size <= old @plant.batches.size + 1
-  claim if @plant.batches.size > old @plant.batches.size {
-    every owed in old @line.bookings {
-      if owed.started_at is none and owed.at <= @now {
-        any booking in @line.bookings {
-          booking.grower.id == @plant.batches.last()?.grower.id
-            and booking.started_at == @now
-            and booking.at <= owed.at
-        }
-      }
-    }
-  }
-
-  // While there's a tank, the press is never left idle with anyone in line, booked or not.
-  claim if @stage == :idle and @plant.has_free_tank() {
-    @line.waiting.is_empty()
-      and every booking in @line.bookings { booking.started_at is not none or booking.at > @now }
-  }
-
-  // Every tick brings the end of the day nearer, whoever is in charge.
+  claim squeezes_until_due(old self, self, policy)
+  claim keeps_count(old self, self)
+  claim bags_nothing_cool(old self, self)
+  claim starts_only_the_booked_after_closing(old self, self)
+  claim starts_bookings_in_turn(old self, self)
+  claim is_not_idle_needlessly(self)
+  claim nears_the_end(old self, self)
   claim terminates
-  claim if old @is_over() {
-    identical(self, old self)
-  } else {
-    work_left(self) < work_left(old self)
-  }
+
+  // Nobody is sent home or booked in the owner's name, and every booking stays, with its time.
+  claim Line.send_home never called and Line.book never called
+  claim promises(@line) == promises(old @line)
 
   if @is_over() { return }
   if @is_due(policy) { @empty() }
