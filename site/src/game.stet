@@ -22,6 +22,10 @@ pub type Move =
 // Only ticks are counted, since they run out when the day ends. So no count can keep a replay busy.
 pub data Run is Json { move: Move, times: Int } where times == 1 or (times > 1 and move is :tick(_))
 
+fn ticks_in(runs: [Run]) -> Int {
+  runs.sum(run => if run.move is :tick(_) { run.times } else { 0 })
+}
+
 pub type Game { pub readonly contest: Contest, pub readonly history: List<Run> = [] }
   // The history leaves nothing out: it leads to just this contest, down to the last drop.
   claim identical(replayed(@contest.plan, @history), some(@contest))

@@ -41,6 +41,8 @@ pub fn game_in(stored: Text?, near: Game) -> Game? {
     result is none
   }
 
+  claim never uses replay except [replay_from]
+
   kept = try json.try_decode<Kept>(try stored)
   replay_from(near, kept.plan, kept.history)
 }

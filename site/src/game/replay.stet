@@ -27,23 +27,35 @@ pub fn replay(plan: Plan, history: [Run]) -> Game? {
   Game { contest, history }
 }
 
-// Gives what `replay` does. If the history goes on from a known game's, only the rest is played.
+// Gives what `replay` does, by a shortcut if the history goes on from a known game's. A tab follows
+// another's save at every tick, and would fall behind if it began each one from 9:00.
 pub fn replay_from(known: Game, plan: Plan, history: [Run]) -> Game? {
   claim (result is none) == (replayed(plan, history) is none)
   claim if result is some(game) { game.contest.plan == plan and game.history == history }
 
+  // It only starts from 9:00 once the shortcut has been tried.
+  claim before replay(_, _) { played_on(known, plan, history) returned none }
+
+  played_on(known, plan, history) else replay(plan, history)
+}
+
+// The known game, with just the moves that the history adds to it. This is none for another day,
+// for a history that has parted from the known one, as after an undo, and for an impossible move.
+fn played_on(known: Game, plan: Plan, history: [Run]) -> Game? {
+  claim if result is some(game) { game.contest.plan == plan and game.history == history }
+  claim never uses Contest.new
+
   // The known game's last run may have grown since.
   settled = max(known.history.size - 1, 0)
-  if plan == known.contest.plan and history.starts_with(known.history[..settled]) {
-    var game = copy known
-    for place in settled..history.size {
-      for _ in (known.history.get(place)?.times else 0)..history[place].times {
-        if not game.play(history[place].move) { return replay(plan, history) }
-      }
-    }
+  if plan != known.contest.plan or not history.starts_with(known.history[..settled]) { return none }
 
-    if game.contest.plan == plan and game.history == history { return game }
+  var game = copy known
+  for place in settled..history.size {
+    for _ in (known.history.get(place)?.times else 0)..history[place].times {
+      if not game.play(history[place].move) { return none }
+    }
   }
 
-  replay(plan, history)
+  // That run may instead have been cut short, undone or replaced.
+  if game.contest.plan == plan and game.history == history { game } else { none }
 }

@@ -7,11 +7,13 @@ pub fn Game.is_same_day(self, other: Game) -> Bool {
   timed_moves(@history) == timed_moves(other.history) and @contest == other.contest
 }
 
-// Each of the owner's moves, with the number of ticks before it.
+// Each of the owner's moves, with the number of ticks since the one before it.
 fn timed_moves(history: [Run]) -> List<(Int, Move)> {
-  var ticks = 0, moves = List<(Int, Move)>()
-  for run in history {
-    if run.move is :tick(_) { ticks += run.times } else { moves.push((ticks, run.move)) }
+  var moves = List<(Int, Move)>(), since = 0
+  for place, run in history {
+    if run.move is :tick(_) { continue }
+    moves.push((ticks_in(history[since..place]), run.move))
+    since = place
   }
 
   moves

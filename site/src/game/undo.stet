@@ -11,8 +11,7 @@ pub fn Game.decision_to_undo(self) -> Decision? {
   if move is :book(_, _) { return none }
 
   // The clock stops when the owner's day ends, though the console's day may take more ticks.
-  ticks = @history[..place].sum(run => if run.move is :tick(_) { run.times } else { 0 })
-  Decision { move, place, at: min(ticks, @contest.owner.day.now) }
+  Decision { move, place, at: min(ticks_in(@history[..place]), @contest.owner.day.now) }
 }
 
 // Returns false, and changes nothing, if there's no decision that can be taken back.

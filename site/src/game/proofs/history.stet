@@ -10,6 +10,8 @@ spec fn repeated(from: Contest?, move: Move, times: Int) -> Contest? {
   if times <= 0 { from } else { after(try repeated(from, move, times - 1), move) }
 }
 
+// `Contest.new` isn't proved to return, so `replayed` can't call it. It can call an ordinary
+// function whose result is optional, since a proof reads a call that doesn't return as none.
 fn morning(plan: Plan) -> Contest? { Contest(plan) }
 
 fn after(contest: Contest, move: Move) -> Contest? {
