@@ -13,12 +13,13 @@ pub Kept is Json { is_saved = true }
 // What the page has to say about keeping the day.
 pub type Notice = brought_back | unreadable | unsaved
 
-// What the page opens with.
-pub data Opening {
+// The day that a tab shows, with all that goes with it. The defaults are those of a fresh day.
+pub data OnScreen {
   game: Game,
   speed: Speed = :normal,
   control: Control = :console,
   notice: Notice? = none,
+  has_been_played: Bool = false,
 }
 
 pub fn text_for(game: Game, speed: Speed, control: Control) -> Text {
@@ -47,8 +48,8 @@ pub fn game_in(stored: Text?, near: Game) -> Game? {
   replay_from(near, kept.plan, kept.history)
 }
 
-// `named` is the day that the address names, if it names one.
-pub fn opening(stored: Text?, named: Plan?) -> Opening {
+// What the page opens with. `named` is the day that the address names, if it names one.
+pub fn opening(stored: Text?, named: Plan?) -> OnScreen {
   // The page never shows any day but the one that its address names.
   claim if named is some(plan) { result.game.contest.plan == plan }
 
@@ -66,12 +67,18 @@ pub fn opening(stored: Text?, named: Plan?) -> Opening {
   }
 
   morning = Game(named else first_plan)
-  text = stored else return Opening { game: morning }
-  kept = json.try_decode<Kept>(text) else return Opening { game: morning, notice: :unreadable }
-  if named is some(plan) and plan != kept.plan { return Opening { game: morning } }
+  text = stored else return OnScreen { game: morning }
+  kept = json.try_decode<Kept>(text) else return OnScreen { game: morning, notice: :unreadable }
+  if named is some(plan) and plan != kept.plan { return OnScreen { game: morning } }
 
-  game = replay(kept.plan, kept.history) else return Opening { game: morning, notice: :unreadable }
-  Opening { game, speed: kept.speed, control: kept.control, notice: :brought_back }
+  game = replay(kept.plan, kept.history) else return OnScreen { game: morning, notice: :unreadable }
+  OnScreen {
+    game,
+    speed: kept.speed,
+    control: kept.control,
+    notice: :brought_back,
+    has_been_played: true,
+  }
 }
 
 // Any game comes back just as it was, so any number of reloads leave the rest of its day the same.
@@ -85,5 +92,13 @@ pub fn survives_a_reload(
 
   named = if is_named { some(game.contest.plan) } else { none }
   opened = opening(text_for(game, speed, control), named)
-  proof_only(identical(opened, Opening { game, speed, control, notice: :brought_back }))
+  proof_only(
+    identical(opened, OnScreen {
+      game,
+      speed,
+      control,
+      notice: :brought_back,
+      has_been_played: true,
+    })
+  )
 }

@@ -18,7 +18,8 @@ test "reloads change nothing, wherever they come" (
     take_step(edit reloaded, step)
     if step == :reload {
       opened = opening(text_for(reloaded, speed, control), none)
-      expect opened == Opening { game: steady, speed, control, notice: :brought_back }
+      expect opened
+        == OnScreen { game: steady, speed, control, notice: :brought_back, has_been_played: true }
       reloaded = opened.game
     }
   }
@@ -59,5 +60,5 @@ test "text that can't be read, or that breaks a rule, opens at 9:00" {
     with_booking.replace("270", "180"),
     with_booking.replace("270", "-90"),
   )
-  expect opening(text, none) == Opening { game: Game(first_plan), notice: :unreadable }
+  expect opening(text, none) == OnScreen { game: Game(first_plan), notice: :unreadable }
 }

@@ -187,6 +187,9 @@ pub table about_keeping(notice: Notice) -> Str {
   :unsaved      => "The browser won’t save, so a reload will lose this day."
 }
 
+// This can show beside one of those.
+pub const about_other_day = "A different day is kept. Playing here will replace it."
+
 // A day without bookings has nothing to say about them.
 pub fn about_bookings(bookings: [Booking]) -> Text? {
   longest = try longest_wait(bookings)

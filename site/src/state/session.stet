@@ -3,7 +3,7 @@ import browser
 import router
 import ../game { Game, Move, is_possible }
 import ../growers { Crowd, DayNumber, Grower, Plan }
-import ../kept { Notice, first_plan }
+import ../kept { OnScreen, first_plan }
 import ../settings { Control, Speed }
 import ../units { Ticks }
 
@@ -18,14 +18,9 @@ const storage_key = "day"
 // A browser may hold frames back, so a longer gap than this counts as a short one.
 const longest_frame_ms = 250.0
 
-var opened = kept.opening(Storage.get(:local, storage_key), plan_in_address())
-var game = @opened.game
-pub var speed = @opened.speed
-pub var control = @opened.control
-pub var notice: Notice? = @opened.notice
+var on_screen = kept.opening(Storage.get(:local, storage_key), plan_in_address())
 pub var prompt: Prompt? = none
 var clock = ClockState.paused
-pub var has_been_played = @opened.notice == :brought_back
 
 // What the browser was keeping when this tab last looked, and its day if that isn't the one on
 // screen.
@@ -34,6 +29,12 @@ var other_game: Game? = none
 
 // The views start over when this changes, as they would at a reload.
 pub var times_reopened = 0
+
+pub live game = @on_screen.game
+pub live speed = @on_screen.speed
+pub live control = @on_screen.control
+pub live notice = @on_screen.notice
+pub live has_been_played = @on_screen.has_been_played
 
 pub live contest = @game.contest
 pub live today = @contest.owner.day
@@ -108,12 +109,7 @@ fn reopen() {
     return
   }
 
-  @opened = kept.opening(stored, named)
-  @game = @opened.game
-  @speed = @opened.speed
-  @control = @opened.control
-  @notice = @opened.notice
-  @has_been_played = @opened.notice == :brought_back
+  @on_screen = kept.opening(stored, named)
   @times_reopened += 1
 
   // The day on screen has changed, so even text that has been seen needs another look.
@@ -143,7 +139,7 @@ fn look_at_kept_day() {
   was_other_day_kept = @is_other_day_kept
   @kept_text = text
   @other_game = if is_on_screen { none } else { found }
-  if not is_on_screen and @notice == :brought_back { @notice = none }
+  if not is_on_screen and @notice == :brought_back { @on_screen.notice = none }
 
   // A tab that has just been set going to replace another day mustn't give way to it.
   if @is_other_day_kept and not was_other_day_kept and @has_been_played { interrupt() }
@@ -160,7 +156,7 @@ fn interrupt() {
 }
 
 fn play(move: Move) {
-  if @game.play(move) { keep_played_day() }
+  if @on_screen.game.play(move) { keep_played_day() }
 }
 
 // A change to the line can lower the bar, and so take away a question that hasn't been answered.
@@ -171,8 +167,8 @@ fn change_line(move: Move) {
 }
 
 fn keep_played_day() {
-  @has_been_played = true
-  @notice = none
+  @on_screen.has_been_played = true
+  @on_screen.notice = none
   keep_day()
 }
 
@@ -182,7 +178,7 @@ fn keep_day() {
 
   // An older copy would come back as if it were the day that the owner left.
   drop_kept_day()
-  @notice = :unsaved
+  @on_screen.notice = :unsaved
 }
 
 // Choosing a setting isn't playing, so it mustn't replace another day, or another tab's moves.
@@ -196,10 +192,8 @@ fn drop_kept_day() {
 }
 
 pub fn begin_day(plan: Plan) {
-  @game = Game(plan)
-  @has_been_played = false
+  @on_screen = OnScreen { game: Game(plan), speed: @speed, control: @control }
   @clock = :paused
-  @notice = none
   close_prompt()
   drop_kept_day()
   put_in_address(plan)
@@ -210,12 +204,12 @@ pub fn toggle_clock() {
 }
 
 pub fn set_speed(chosen: Speed) {
-  @speed = chosen
+  @on_screen.speed = chosen
   keep_settings()
 }
 
 pub fn set_control(chosen: Control) {
-  @control = chosen
+  @on_screen.control = chosen
   keep_settings()
 }
 
@@ -243,7 +237,7 @@ pub fn finish_day() {
 }
 
 pub fn undo() {
-  if not @game.undo() { return }
+  if not @on_screen.game.undo() { return }
   @clock = :paused
   keep_played_day()
 }

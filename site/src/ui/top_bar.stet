@@ -20,7 +20,7 @@ pub view TopBar() {
         </span>
       }
       if session.is_other_day_kept {
-        <span class="badge warning">"A different day is kept. Playing here will replace it."</span>
+        <span class="badge warning">{wording.about_other_day}</span>
       }
     </p>
     <div class="row">
