@@ -1,10 +1,12 @@
-// A Day at the Press. The rules are in this folder, the state in session.stet and the views in ui/.
+// A Day at the Press. The rules are in this folder, the state in state/ and the views in ui/.
 import widgets/tooltips { Tooltips }
 import ./apples { Load }
 import ./batch { Batch }
 import ./day { Day }
 import ./keys
 import ./plant { Plant }
+import ./state/address
+import ./state/clock
 import ./state/session
 import ./ui/console { PressConsole }
 import ./ui/ledger { Ledger }
@@ -25,9 +27,9 @@ claim never uses Plant.admit except [Day.step, Day.new]
 
 view Page() {
   <div
-    key={session.times_reopened}
+    key={address.times_reopened}
     class="page"
-    class.stopped={not session.is_running}
+    class.stopped={not clock.is_running}
     on.keydown={keys.press(event)}
   >
     <TopBar/>

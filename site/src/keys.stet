@@ -1,5 +1,6 @@
 // The keyboard shortcuts. Space and the arrows are left to the buttons and the line.
 import widgets/shortcuts { Command, Listener }
+import ./state/clock
 import ./state/session
 import ./settings { Speed }
 
@@ -24,7 +25,7 @@ pub fn press(event: KeyEvent) {
 
   shortcut = @listener.press(event, commands) else return
   match shortcut {
-    :toggle_clock => session.toggle_clock()
+    :toggle_clock => clock.toggle()
     :empty => session.empty_press()
     :longer => session.squeeze_longer()
     :undo => session.undo()

@@ -3,6 +3,7 @@ import ../curve { Curve }
 import ../flow_plot { Plot, bottom, left, right, top, y }
 import ../format { duration, liters }
 import ../plant { Squeeze }
+import ../state/clock
 import ../state/session
 import ../units { minutes, ticks_per_minute }
 
@@ -21,8 +22,8 @@ pub view FlowChart() {
         <p>
           "The console fits a curve to the flow, and empties the press when it falls under the bar. Step in whenever you think you know better."
         </p>
-        if session.is_paused and session.today.now == 0 {
-          <button class="primary" on.click={session.toggle_clock()}>"Open the press"</button>
+        if clock.is_paused and session.today.now == 0 {
+          <button class="primary" on.click={clock.toggle()}>"Open the press"</button>
         }
       </div>
     }

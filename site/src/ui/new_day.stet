@@ -1,6 +1,7 @@
 // The dialog for choosing another day.
 import widgets/dialog
 import ../growers { Crowd, DayNumber, Plan }
+import ../state/browser_copy
 import ../state/session
 
 pub view NewDay() {
@@ -33,7 +34,9 @@ pub view NewDay() {
       if session.has_been_played and not session.is_over {
         <p class="alert warning">"The day that you’re playing will be dropped."</p>
       }
-      if session.is_other_day_kept { <p class="alert warning">"The kept day will be dropped."</p> }
+      if browser_copy.is_other_day_kept {
+        <p class="alert warning">"The kept day will be dropped."</p>
+      }
       <footer>
         <button type="button" on.click={session.close_prompt()}>"Cancel"</button>
         <button class="primary" disabled={@number is none}>"Set up the press"</button>

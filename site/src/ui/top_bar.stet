@@ -1,6 +1,8 @@
 // The page's title, the time of day, and the controls for the clock.
 import icons { Icon }
 import ../format
+import ../state/browser_copy
+import ../state/clock
 import ../state/session
 import ../settings { Speed }
 import ../wording
@@ -19,7 +21,7 @@ pub view TopBar() {
           {wording.about_keeping(notice)}
         </span>
       }
-      if session.is_other_day_kept {
+      if browser_copy.is_other_day_kept {
         <span class="badge warning">{wording.about_other_day}</span>
       }
     </p>
@@ -56,17 +58,17 @@ pub view TopBar() {
 view PlayButton() {
   <button
     class="play"
-    class.primary={session.is_paused and not session.is_over}
+    class.primary={clock.is_paused and not session.is_over}
     disabled={session.is_over}
-    on.click={session.toggle_clock()}
+    on.click={clock.toggle()}
   >
-    <Icon name={if session.is_paused { icons.play } else { icons.pause }}/>
+    <Icon name={if clock.is_paused { icons.play } else { icons.pause }}/>
     <span>
       if session.is_over {
         "Closed"
-      } else if not session.is_paused {
+      } else if not clock.is_paused {
         "Pause"
-      } else if session.is_yet_to_start {
+      } else if clock.is_yet_to_start {
         "Start"
       } else {
         "Resume"
