@@ -14,5 +14,8 @@ pub table Control | label: Str | policy: Policy | hint: Str {
   by_hand         | "By hand"  | :nothing       | "The console only advises. A forgotten load ends at 20 minutes."
 }
 
+// Extra time goes by the policy, so this is what makes By hand the one setting without it.
+claim every control: Control { (control.policy == :console) == (control != :by_hand) }
+
 pub Speed is Json
 pub Control is Json

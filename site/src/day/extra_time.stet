@@ -1,5 +1,5 @@
 // Extra time is what the owner asks for with 2 min longer. The console leaves the load in the press
-// until it's used up, which takes a tick of squeezing past the advice for each tick of it.
+// until it's used up, and each tick of squeezing past the advice uses a tick of it.
 part of day
 
 pub const extra_time_per_press = minutes(2)
@@ -32,9 +32,9 @@ pub fn Day.extend(edit self) {
   claim identical(self, Day { ..old self, unused_extra_time: @unused_extra_time })
 
   // The owner can ask for more time just when that adds some within the 20 minutes.
-  spec room = max(minutes(20) - old @ticks_squeezed(), 0)
+  spec time_left = max(minutes(20) - old @ticks_squeezed(), 0)
   claim old @can_extend(:console)
-    == (min(@unused_extra_time, room) > min(old @unused_extra_time, room))
+    == (min(@unused_extra_time, time_left) > min(old @unused_extra_time, time_left))
 
   if @stage == :squeezing { @unused_extra_time += extra_time_per_press }
 }

@@ -21,7 +21,7 @@ test "a load can be extended to twenty minutes and no further, and the chart gro
   play_to_question(tab, "9:08")
   expect text_of(tab, ".minute").ends_with("10 min")
 
-  // The advice came after 5 min 40 s, so the eighth extension is cut short.
+  // The advice came after 5 min 40 s, so the eighth press is cut short.
   for _ in 0..8 {
     tab.click("2 min longer")
     wait_for_question(tab)
