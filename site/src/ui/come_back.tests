@@ -133,7 +133,8 @@ test "two booked growers who are kept waiting head the line in order, and both r
   expect tab.is_visible("11 loads waiting, 3 may leave, 2 kept waiting")
 
   skip_to_closing(tab)
-  expect text_of(tab, ".summary").starts_with("You pressed 1,692.4 L for 17 growers")
+  expect text_of(tab, ".summary")
+    == "You pressed 1,692.4 L for 17 growers, and 5 went home without juice."
   expect text_of(tab, ".bookings")
     == "You made 2 bookings. The longest wait past a promised time was Priya’s 35 min 10 s."
 }
