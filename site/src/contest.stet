@@ -23,11 +23,25 @@ pub fn Contest.step(edit self, policy: Policy) {
     (@console.day.stage != :squeezing) == old @console.day.is_due(:console)
   }
 
+  // Every tick brings the end nearer, even if one of the days is over.
+  claim if not old @is_over() { @work_left() < old @work_left() }
+
   @owner.step(policy)
   @console.step(:console)
 }
 
 pub fn Contest.is_over(self) -> Bool { @owner.day.is_over() and @console.day.is_over() }
+
+// The work that's left in the two days together. It's opaque so that the proof that `finish` ends
+// is a short one, from the claims here and on `step`, whatever goes on inside a day.
+spec fn Contest.work_left(self) -> (Int, Int, Int) {
+  opaque
+
+  claim result.0 >= 0 and result.1 >= 0 and result.2 >= 0
+
+  (ours, theirs) = (work_left(@owner.day), work_left(@console.day))
+  (ours.0 + theirs.0, ours.1 + theirs.1, ours.2 + theirs.2)
+}
 
 pub fn Contest.finish(edit self) {
   // Neither day is cut short, whichever runs later.
@@ -38,11 +52,7 @@ pub fn Contest.finish(edit self) {
 
   while not @is_over() {
     invariant promises(@owner.day.line) == promises(old @owner.day.line)
-    decreases (
-      work_left(@owner.day).0 + work_left(@console.day).0,
-      work_left(@owner.day).1 + work_left(@console.day).1,
-      work_left(@owner.day).2 + work_left(@console.day).2,
-    )
+    decreases (@work_left().0, @work_left().1, @work_left().2)
 
     @step(:console)
   }
