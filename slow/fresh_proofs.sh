@@ -14,7 +14,7 @@ fail() {
 }
 
 expect_to_pass() {
-  report=$("$@") || fail "$report
+  report=$("$@" 2>&1) || fail "$report
 \`$*\` exited with $?."
   [ "$(echo "$report" | tail -n 1)" = "prove: passed." ] || fail "$report"
   [ -z "$(git status --porcelain)" ] || fail "\`$*\` changed files: $(git status --porcelain)"
